@@ -1,0 +1,24 @@
+import ./samples { purple_family }
+
+fn bed_with(dirk: Pair, first_bulb: Pair) -> List<Genome> {
+  hues: List<Pair> = [:rb, :rb, :rr, dirk, first_bulb, :bb]
+  List.filled_by(6, plant => Genome { hue: hues[plant], dye: if plant == 1 { :dw } else { :dd } })
+}
+
+test "a bed has to match the colors that were seen, and no others" {
+  expect purple_family(:seen(:deep(:blue))).agrees_with(bed_with(:bb, :rb))
+  expect not purple_family(:seen(:deep(:blue))).agrees_with(bed_with(:rb, :rb))
+  expect purple_family(each(:withheld, :lost)).agrees_with(bed_with(:rb, :rb))
+}
+
+test "a bed has to take a gene from each parent" {
+  expect not purple_family(:lost).agrees_with(bed_with(:bb, :rr))
+  expect not purple_family(:lost).agrees_with(bed_with(:by, :rb))
+  expect not purple_family(:lost).agrees_with([])
+}
+
+test "plants have names, and bulbs have numbers" {
+  ledger = purple_family(:lost)
+  expect ledger.name(3) == "Dirk"
+  expect ledger.bulbs().map(bulb => ledger.name(bulb)) == ["bulb 1", "bulb 2"]
+}

@@ -1,0 +1,24 @@
+// Ledgers for tests.
+import ./genes { Color }
+import ./ledger { Bloom, Entry, Ledger, Parents }
+
+pub fn founder(color: Color) -> Entry { Entry { parents: none, bloom: :seen(color) } }
+
+pub fn cross(mother: Size, father: Size, bloom: Bloom) -> Entry {
+  Entry { parents: Parents { mother, father }, bloom }
+}
+
+// Two purples have a red child, which has to be RR, and another, Dirk. If he is blue he is BB, and
+// bulb 1 is sure to be purple. Bulb 2, from the two purples, never is.
+pub fn purple_family(dirk: Bloom) -> Ledger {
+  Ledger {
+    entries: [
+      founder(:deep(:purple)),
+      founder(:pale(:purple)),
+      cross(0, 1, :seen(:deep(:red))),
+      cross(0, 1, dirk),
+      cross(2, 3, :unflowered),
+      cross(0, 1, :unflowered),
+    ],
+  }
+}
