@@ -93,6 +93,14 @@ pub fn Color.allows(self, pair: Pair) -> Bool {
   }
 }
 
+pub fn Color.pairs(self, trait: Trait) -> List<Pair> {
+  claim every pair: Pair {
+    result.has(pair) == (pair.trait() == trait and @allows(pair))
+  }
+
+  trait.pairs().filter(pair => @allows(pair))
+}
+
 // A color says something about each pair separately, so the two traits can be reasoned about apart.
 pub proof fn color_splits_by_trait(genome: Genome, color: Color) {
   claim (genome.color() == color) == (color.allows(genome.hue) and color.allows(genome.dye))
