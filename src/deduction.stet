@@ -22,10 +22,20 @@ pub spec fn Step.is_certain(self, ledger: Ledger) -> Bool {
 // What has been worked out so far, with one fact for each plant.
 pub data Sheet { trait: Trait, facts: List<Fact> }
 
+pub spec fn Sheet.is_for(self, ledger: Ledger) -> Bool {
+  @facts.size == ledger.entries.size
+    and every plant, fact in @facts { fact.plant == plant and fact.trait == @trait }
+}
+
 pub spec fn Sheet.is_certain(self, ledger: Ledger) -> Bool {
-  @facts.size == ledger.entries.size and every plant, fact in @facts {
-    fact.plant == plant and fact.trait == @trait and ledger.forces(fact)
-  }
+  @is_for(ledger) and every fact in @facts { ledger.forces(fact) }
+}
+
+// Neither the records nor the sheet, which may hold guesses, rule the bed out.
+pub spec fn Sheet.admits(self, ledger: Ledger, bed: [Genome]) -> Bool {
+  @is_for(ledger)
+    and ledger.allows(bed)
+    and every plant, fact in @facts { fact.pairs.has(bed[plant].pair(@trait)) }
 }
 
 // Returns what a plant's own bloom shows.
@@ -88,6 +98,12 @@ fn Sheet.step_for(self, ledger: Ledger, inference: Inference) -> Step? {
     step.is_certain(ledger) and step.after.trait == @trait
   }
 
+  claim every bed: [Genome] {
+    if @admits(ledger, bed) and result is some(step) {
+      step.after.trait == @trait and step.after.pairs.has(bed[step.after.plant].pair(@trait))
+    }
+  }
+
   parents = try ledger.entries[inference.child].parents
   child = @facts[inference.child]
   mother = @facts[parents.mother]
@@ -112,6 +128,10 @@ fn Sheet.step_for(self, ledger: Ledger, inference: Inference) -> Step? {
 pub fn Sheet.infer(edit self, ledger: Ledger, inference: Inference) -> Step? {
   claim @trait == old @trait
   claim if (old self).is_certain(ledger) { @is_certain(ledger) }
+  claim every bed: [Genome] {
+    if (old self).admits(ledger, bed) { @admits(ledger, bed) }
+  }
+
   claim if (old self).is_certain(ledger) and result is some(step) { step.is_certain(ledger) }
 
   step = try @step_for(ledger, inference)
@@ -123,6 +143,9 @@ pub fn Sheet.infer(edit self, ledger: Ledger, inference: Inference) -> Step? {
 pub fn Sheet.infer_all(edit self, ledger: Ledger) -> List<Inference> {
   claim @trait == old @trait
   claim if (old self).is_certain(ledger) { @is_certain(ledger) }
+  claim every bed: [Genome] {
+    if (old self).admits(ledger, bed) { @admits(ledger, bed) }
+  }
 
   var useful = List<Inference>()
   loop {

@@ -22,6 +22,15 @@ pub data Ledger { entries: List<Entry> }
 // Says that a plant's pair for a trait is one of `pairs`.
 pub data Fact { plant: Size, trait: Trait, pairs: List<Pair> }
 
+pub fn Fact.opposite(self) -> Fact {
+  claim result.plant == @plant and result.trait == @trait
+  claim every pair: Pair {
+    result.pairs.has(pair) == (pair.trait() == @trait and not @pairs.has(pair))
+  }
+
+  Fact { plant: @plant, trait: @trait, pairs: @trait.pairs().filter(pair => not @pairs.has(pair)) }
+}
+
 // Every plant has one gene of each pair from each parent.
 pub spec fn Ledger.is_inherited(self, bed: [Genome]) -> Bool {
   bed.size == @entries.size and every plant in 0..bed.size {
@@ -49,6 +58,10 @@ pub spec fn Ledger.guarantees(self, plant: Size, color: Color) -> Bool {
   plant < @entries.size and every bed: [Genome] {
     if @allows(bed) { bed[plant].color() == color }
   }
+}
+
+pub spec fn Ledger.leaves_open(self, plant: Size, genome: Genome) -> Bool {
+  plant < @entries.size and any bed: [Genome] { @allows(bed) and bed[plant] == genome }
 }
 
 pub fn Ledger.agrees_with(self, bed: [Genome]) -> Bool {
