@@ -44,7 +44,7 @@ fn fact_from_bloom(ledger: Ledger, plant: Size, trait: Trait) -> Fact {
 
   claim result.plant == plant and result.trait == trait and ledger.forces(result)
 
-  :seen(color) = ledger.entries[plant].bloom else return Fact { plant, trait, pairs: trait.pairs() }
+  :seen(color) = ledger.entries[plant].bloom else return Fact.unknown(plant, trait)
   Fact { plant, trait, pairs: color.pairs(trait) }
 }
 

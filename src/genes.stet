@@ -29,6 +29,8 @@ pub fn Pair.trait(self) -> Trait { @first.trait }
 pub fn Pair.has(self, gene: Gene) -> Bool { @first == gene or @second == gene }
 pub fn Pair.letters(self) -> Text { "{@first.letter}{@second.letter}" }
 
+pub fn Trait.genes(self) -> List<Gene> { Gene.all.filter(gene => gene.trait == self) }
+
 pub fn Trait.pairs(self) -> List<Pair> {
   claim every pair: Pair { result.has(pair) == (pair.trait() == self) }
 

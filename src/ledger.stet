@@ -22,6 +22,21 @@ pub data Ledger { entries: List<Entry> }
 // Says that a plant's pair for a trait is one of `pairs`.
 pub data Fact { plant: Size, trait: Trait, pairs: List<Pair> }
 
+pub fn Fact.unknown(plant: Size, trait: Trait) -> Fact {
+  Fact { plant, trait, pairs: trait.pairs() }
+}
+
+pub fn Fact.is_unknown(self) -> Bool { @opposite().pairs.is_empty() }
+
+pub fn Fact.implies(self, other: Fact) -> Bool {
+  @plant == other.plant and @trait == other.trait and @pairs.all(pair => other.pairs.has(pair))
+}
+
+// Returns the facts that together say that the plant has this color.
+pub fn facts_for_color(plant: Size, color: Color) -> List<Fact> {
+  Trait.all.map(trait => Fact { plant, trait, pairs: color.pairs(trait) })
+}
+
 pub fn Fact.opposite(self) -> Fact {
   claim result.plant == @plant and result.trait == @trait
   claim every pair: Pair {

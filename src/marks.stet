@@ -1,0 +1,35 @@
+// The shorthand for what a plant carries: "RB" is a pair, "RR/RY" is either of two, "R?" is any
+// pair with an R, and "-Y" is any pair without a Y.
+import ./genes { Gene, Pair }
+import ./ledger { Fact }
+
+fn pairs_with(gene: Gene) -> List<Pair> { gene.trait.pairs().filter(pair => pair.has(gene)) }
+fn pairs_without(gene: Gene) -> List<Pair> { gene.trait.pairs().filter(pair => not pair.has(gene)) }
+
+type Form = carries(Gene) | lacks(Gene) | listed
+
+fn shortest_form(fact: Fact) -> Form {
+  for gene in fact.trait.genes() {
+    if fact.pairs == pairs_with(gene) { return :carries(gene) }
+    if fact.pairs.size > 1 and fact.pairs == pairs_without(gene) { return :lacks(gene) }
+  }
+
+  :listed
+}
+
+pub fn write(fact: Fact) -> Text {
+  match shortest_form(fact) {
+    :carries(gene) => "{gene.letter}?"
+    :lacks(gene) => "-{gene.letter}"
+    :listed => fact.pairs.map(pair => pair.letters()).join("/")
+  }
+}
+
+// Returns the words that follow "Anna must".
+pub fn phrase(fact: Fact) -> Text {
+  match shortest_form(fact) {
+    :carries(gene) => "carry {gene.letter}"
+    :lacks(gene) => "lack {gene.letter}"
+    :listed => "be {fact.pairs.map(pair => pair.letters()).join(" or ")}"
+  }
+}
