@@ -93,6 +93,8 @@ pub fn Ledger.agrees_with(self, bed: [Genome]) -> Bool {
   true
 }
 
+pub fn Ledger.mark(edit self, plant: Size, bloom: Bloom) { @entries[plant].bloom = bloom }
+
 pub fn Ledger.plants_marked(self, bloom: Bloom) -> List<Size> {
   claim every plant: Size {
     result.has(plant) == (plant < @entries.size and @entries[plant].bloom == bloom)

@@ -1,9 +1,4 @@
-import ./samples { purple_family }
-
-fn bed_with(dirk: Pair, first_bulb: Pair) -> List<Genome> {
-  hues: List<Pair> = [:rb, :rb, :rr, dirk, first_bulb, :bb]
-  List.filled_by(6, plant => Genome { hue: hues[plant], dye: if plant == 1 { :dw } else { :dd } })
-}
+import ./samples { bed_with, purple_family }
 
 test "a bed has to match the colors that were seen, and no others" {
   expect purple_family(:seen(:deep(:blue))).agrees_with(bed_with(:bb, :rb))

@@ -1,5 +1,5 @@
 // Ledgers for tests.
-import ./genes { Color }
+import ./genes { Color, Genome, Pair }
 import ./ledger { Bloom, Entry, Ledger, Parents }
 
 pub fn founder(color: Color) -> Entry { Entry { parents: none, bloom: :seen(color) } }
@@ -21,4 +21,10 @@ pub fn purple_family(dirk: Bloom) -> Ledger {
       cross(0, 1, :unflowered),
     ],
   }
+}
+
+// Genes for that family.
+pub fn bed_with(dirk: Pair, first_bulb: Pair) -> List<Genome> {
+  hues: List<Pair> = [:rb, :rb, :rr, dirk, first_bulb, :bb]
+  List.filled_by(6, plant => Genome { hue: hues[plant], dye: if plant == 1 { :dw } else { :dd } })
 }

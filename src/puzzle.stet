@@ -1,0 +1,82 @@
+// A puzzle that is known to be fair. Whatever proposes one, it only exists if it passes the check
+// here.
+import ./deduction
+import ./genes { Color, Genome }
+import ./ledger { Entry, Ledger }
+import ./search
+
+pub type Puzzle {
+  pub readonly opening: Ledger,    // What the player starts with.
+  pub readonly complete: Ledger,   // The same, with every record bought.
+  pub readonly bed: List<Genome>,  // The plants' real genes.
+  pub readonly prize: Color,
+  pub readonly answer: Size,
+}
+  // Every plant has one gene of each pair from each parent, and no record lies.
+  claim @opening.allows(@bed) and @complete.allows(@bed)
+  claim is_completed(@opening, @complete, @bed)
+  // With all the records, exactly one bulb is guaranteed to have the prized color.
+  claim @answer < @bed.size and @complete.entries[@answer].bloom == :unflowered
+  claim every plant, entry in @complete.entries {
+    if entry.bloom == :unflowered { @complete.guarantees(plant, @prize) == (plant == @answer) }
+  }
+  // Whoever finds that bulb isn't let down when it blooms.
+  claim @bed[@answer].color() == @prize
+
+spec fn is_completed(opening: Ledger, complete: Ledger, bed: [Genome]) -> Bool {
+  opening.entries.size == bed.size
+    and complete.entries.size == bed.size
+    and every plant, entry in opening.entries {
+      complete.entries[plant]
+        == if entry.bloom == :withheld {
+          Entry { ..entry, bloom: :seen(bed[plant].color()) }
+        } else {
+          entry
+        }
+    }
+}
+
+fn with_all_records(opening: Ledger, bed: [Genome]) -> Ledger {
+  require bed.size == opening.entries.size
+
+  claim is_completed(opening, result, bed)
+
+  var complete = opening
+  for plant, entry in opening.entries {
+    if entry.bloom == :withheld { complete.mark(plant, :seen(bed[plant].color())) }
+  }
+
+  complete
+}
+
+// Returns none unless the puzzle is fair, can be solved in simple steps, and needs a record bought.
+pub fn Puzzle.checked(take opening: Ledger, take bed: List<Genome>, prize: Color) -> Puzzle? {
+  if not opening.agrees_with(bed) { return none }
+  complete = with_all_records(opening, bed)
+  bulbs = complete.bulbs()
+  answer = try bulbs.first_where(bulb => deduction.proves(complete, bulb, prize))
+  for bulb in bulbs {
+    if bulb != answer and search.other_color(complete, bulb, prize) is none { return none }
+  }
+
+  if search.other_color(opening, answer, prize) is none { return none }
+  Puzzle { opening, complete, bed, prize, answer }
+}
+
+pub fn Puzzle.with_records(self, take ledger: Ledger, plants: [Size]) -> Ledger {
+  for plant in plants { ledger.mark(plant, @complete.entries[plant].bloom) }
+  ledger
+}
+
+// Returns a smallest set of records that `ledger` lacks, and that simple steps need for the answer.
+pub fn Puzzle.records_needed(self, ledger: Ledger) -> List<Size> {
+  var choices: List<List<Size>> = [[]]
+  for plant in ledger.plants_marked(:withheld) {
+    choices.append(choices.map(chosen => chosen + [plant]))
+  }
+
+  choices.sort_by(chosen => chosen.size)
+  choices.first_where(
+    chosen => deduction.proves(@with_records(copy ledger, chosen), @answer, @prize)
+  ) else panic("all the records together prove the answer")
+}
