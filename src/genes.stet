@@ -29,6 +29,13 @@ pub fn Pair.trait(self) -> Trait { @first.trait }
 pub fn Pair.has(self, gene: Gene) -> Bool { @first == gene or @second == gene }
 pub fn Pair.letters(self) -> Text { "{@first.letter}{@second.letter}" }
 
+// Returns none if the genes are for different traits.
+pub fn Pair.from_genes(one: Gene, other: Gene) -> Pair? {
+  Pair.all.first_where(
+    pair => (pair.first, pair.second) == (one, other) or (pair.first, pair.second) == (other, one)
+  )
+}
+
 pub fn Trait.genes(self) -> List<Gene> { Gene.all.filter(gene => gene.trait == self) }
 
 pub fn Trait.pairs(self) -> List<Pair> {

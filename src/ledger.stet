@@ -5,6 +5,8 @@ import ./genes { Color, Genome, Pair, Trait }
 
 pub data Parents { mother: Size, father: Size }
 
+pub fn Parents.has(self, plant: Size) -> Bool { @mother == plant or @father == plant }
+
 pub type Bloom =
   | seen(Color)
   | withheld  // The record can be bought.
@@ -109,6 +111,15 @@ pub fn Ledger.plants_marked(self, bloom: Bloom) -> List<Size> {
 }
 
 pub fn Ledger.bulbs(self) -> List<Size> { @plants_marked(:unflowered) }
+
+pub fn Ledger.children(self, plant: Size) -> List<Size> {
+  var children = List<Size>()
+  for child, entry in @entries {
+    if entry.parents is some(parents) and parents.has(plant) { children.push(child) }
+  }
+
+  children
+}
 
 // No two names have the same initial, so that one letter is enough to type.
 const names: List<Text> = [
