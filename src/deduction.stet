@@ -1,6 +1,6 @@
 // Reasons about one trait as a player would, by looking at a child and its two parents at a time.
 import ./genes { Color, Genome, Pair, Trait }
-import ./ledger { Fact, Ledger }
+import ./ledger { Fact, Ledger, Parents }
 
 pub type Role = child | mother | father
 
@@ -159,6 +159,17 @@ pub fn Sheet.infer_all(edit self, ledger: Ledger) -> List<Inference> {
 
     if useful.size == count_before { return useful }
   }
+}
+
+pub fn Sheet.is_contradicted(self) -> Bool { @facts.any(fact => fact.pairs.is_empty()) }
+
+// Returns the pairs that a new child of these parents might have.
+pub fn Sheet.offspring(self, parents: Parents) -> List<Pair> {
+  narrow_child(
+    Fact.unknown(@facts.size, @trait),
+    @facts[parents.mother],
+    @facts[parents.father],
+  ).pairs
 }
 
 // All that can be inferred about both traits.

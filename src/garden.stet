@@ -7,7 +7,7 @@ pub data Garden { ledger: Ledger, bed: List<Genome> }
 
 // Purples are favored, since they're the only blooms but yellow that show both of their hue genes.
 const founder_hues: List<Pair> = [:rb, :rb, :rb, :rr, :ry, :bb, :by, :yy, :yy]
-const founder_dyes: List<Pair> = [:dd, :dd, :dw, :dw, :dw, :ww]
+const founder_dyes: List<Pair> = [:dd, :dw, :dw, :dw, :ww]
 
 pub fn pick<T: Copy>(edit rng: Rng, items: [T]) -> T { items[rng.below(items.size)] }
 

@@ -12,7 +12,7 @@ fn solve(ledger: Ledger, guesses: Sheet) -> List<Pair>? {
 
   var sheet = copy guesses
   _ = sheet.infer_all(ledger)
-  if sheet.facts.any(fact => fact.pairs.is_empty()) { return none }
+  if sheet.is_contradicted() { return none }
   open = sheet.facts.find_where(fact => fact.pairs.size > 1)
     else return sheet.facts.map(fact => fact.pairs[0])
 
