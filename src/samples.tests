@@ -1,6 +1,7 @@
 // Ledgers for tests.
 import ./genes { Color, Genome, Pair }
 import ./ledger { Bloom, Entry, Ledger, Parents }
+import ./puzzle { Puzzle }
 
 pub fn founder(color: Color) -> Entry { Entry { parents: none, bloom: :seen(color) } }
 
@@ -27,4 +28,11 @@ pub fn purple_family(dirk: Bloom) -> Ledger {
 pub fn bed_with(dirk: Pair, first_bulb: Pair) -> List<Genome> {
   hues: List<Pair> = [:rb, :rb, :rr, dirk, first_bulb, :bb]
   List.filled_by(6, plant => Genome { hue: hues[plant], dye: if plant == 1 { :dw } else { :dd } })
+}
+
+// Dirk's record is needed, and Bram's is too. Bulb 2 blooms blue.
+pub fn purple_puzzle() -> Puzzle {
+  var opening = purple_family(:withheld)
+  opening.mark(1, :withheld)
+  Puzzle.checked(opening, bed_with(:bb, :rb), :deep(:purple)) else panic("the sample is fair")
 }

@@ -1,0 +1,89 @@
+// The player's dealings: paying for records, and choosing a bulb.
+import ./genes { Color }
+import ./ledger { Ledger }
+import ./puzzle { Puzzle }
+import ./search
+
+// In guilders. Each record costs `fee_step` more than the one before.
+pub const bulb_price = 200
+pub const fee_step = 20
+const prized_value = 1000
+const common_value = 1
+
+pub type Game { pub readonly puzzle: Puzzle, pub readonly ledger: Ledger }
+  claim @ledger.entries.size == @puzzle.bed.size
+  claim every plant, entry in @ledger.entries {
+    entry == @puzzle.opening.entries[plant] or entry == @puzzle.complete.entries[plant]
+  }
+  // No record that the player holds lies, so whatever they force is true of the real plants.
+  claim @ledger.allows(@puzzle.bed)
+  claim records_for_sale(@ledger) <= records_for_sale(@puzzle.opening)
+
+pub fn Game.new(take puzzle: Puzzle) -> Game { Game { ledger: puzzle.opening, puzzle } }
+
+fn records_for_sale(ledger: Ledger) -> Int {
+  ledger.entries.count(entry => entry.bloom == :withheld)
+}
+
+fn total_fees(records: Int) -> Int { fee_step / 2 * records * (records + 1) }
+
+pub fn Game.records_bought(self) -> Int {
+  records_for_sale(@puzzle.opening) - records_for_sale(@ledger)
+}
+
+pub fn Game.next_fee(self) -> Int { fee_step * (@records_bought() + 1) }
+
+pub fn Game.purse(self) -> Int {
+  // However many records are bought, there's enough left for a bulb.
+  claim result >= bulb_price
+
+  bulb_price + total_fees(records_for_sale(@puzzle.opening)) - total_fees(@records_bought())
+}
+
+pub type Refusal = already_known(Color) | lost | unflowered
+
+// Returns the color that the record shows.
+pub fn Game.buy(edit self, plant: Size) -> Color {
+  require plant < @ledger.entries.size
+
+  claim succeeds == (old @ledger.entries[plant].bloom == :withheld)
+  claim if fails { self == old self }
+  claim if succeeds {
+    result == @puzzle.bed[plant].color() and @ledger.entries[plant].bloom == :seen(result)
+  }
+
+  claim if succeeds { @purse() == (old self).purse() - (old self).next_fee() }
+  claim @puzzle == old @puzzle
+  claim every other, entry in @ledger.entries {
+    other == plant or entry == (old @ledger).entries[other]
+  }
+
+  match @ledger.entries[plant].bloom {
+    :seen(color) => fail Refusal.already_known(color)
+    :lost => fail Refusal.lost
+    :unflowered => fail Refusal.unflowered
+    :withheld => {}
+  }
+
+  color = @puzzle.bed[plant].color()
+  @ledger.mark(plant, :seen(color))
+  color
+}
+
+// Where the bulb bloomed well without being proved, the color is one that the records left open.
+pub type Verdict = proved | unproved_answer(Color) | lucky(Color) | wrong
+
+pub fn Game.verdict(self, bulb: Size) -> Verdict {
+  require bulb < @ledger.entries.size
+
+  claim (result == :proved) == @ledger.guarantees(bulb, @puzzle.prize)
+  claim (result == :wrong) == (@puzzle.bed[bulb].color() != @puzzle.prize)
+
+  if @puzzle.bed[bulb].color() != @puzzle.prize { return :wrong }
+  other = search.other_color(@ledger, bulb, @puzzle.prize) else return :proved
+  if bulb == @puzzle.answer { :unproved_answer(other) } else { :lucky(other) }
+}
+
+pub fn Verdict.sale_price(self) -> Int {
+  if self == :wrong { common_value } else { prized_value }
+}

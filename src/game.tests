@@ -1,0 +1,36 @@
+import ./genes { Genome }
+import ./samples { bed_with, purple_family, purple_puzzle }
+
+test "fees rise, and all the records leave just the price of a bulb" {
+  var game = Game(purple_puzzle())
+  expect game.purse() == 260
+  expect game.buy(3) == :deep(:blue)
+  expect game.purse() == 240
+  expect game.buy(1) == :pale(:purple)
+  expect game.purse() == 200
+  expect game.ledger == game.puzzle.complete
+}
+
+test "a record is paid for once, and one that can't be had is free" {
+  var game = Game(purple_puzzle())
+  _ = game.buy(3)
+  expect game.buy(3) fails :already_known(_)
+  expect game.buy(4) fails :unflowered
+  expect game.purse() == 240
+}
+
+test "a choice is judged by the records that the player holds" {
+  var game = Game(purple_puzzle())
+  expect game.verdict(4) is :unproved_answer(_)
+  expect game.verdict(5) == :wrong
+  _ = game.buy(1)
+  _ = game.buy(3)
+  expect game.verdict(4) == :proved
+}
+
+test "another bulb that happens to have the prized color is luck" {
+  var bed = bed_with(:bb, :rb)
+  bed[5] = Genome { hue: :rb, dye: :dd }
+  puzzle = Puzzle.checked(purple_family(:withheld), bed, :deep(:purple)) else panic("refused")
+  expect Game(puzzle).verdict(5) == :lucky(:deep(:red))
+}
