@@ -1,8 +1,9 @@
 // A puzzle that is known to be fair. Whatever proposes one, it only exists if it passes the check
 // here.
-import ./deduction
+import ./argument
+import ./deduction { Step }
 import ./genes { Color, Genome }
-import ./ledger { Entry, Ledger }
+import ./ledger { Entry, Ledger, facts_for_color }
 import ./search
 
 pub type Puzzle {
@@ -79,4 +80,11 @@ pub fn Puzzle.records_needed(self, ledger: Ledger) -> List<Size> {
   choices.first_where(
     chosen => deduction.proves(@with_records(copy ledger, chosen), @answer, @prize)
   ) else panic("all the records together prove the answer")
+}
+
+// Returns the steps that prove the answer, from a ledger that has the records that they need.
+pub fn Puzzle.solution(self, ledger: Ledger) -> List<Step> {
+  claim every step in result { step.is_certain(ledger) }
+
+  argument.find(ledger, facts_for_color(@answer, @prize)) else panic("the records prove the answer")
 }

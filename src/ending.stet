@@ -1,0 +1,64 @@
+// Spring, when the whole bed blooms.
+import ./argument
+import ./game { Game, Verdict, bulb_price }
+import ./ledger { Ledger }
+import ./pages { wrap }
+
+pub fn tell(game: Game, chosen: Size) -> Text {
+  verdict = game.verdict(chosen)
+  parts: List<Text> = [
+    "You pay {bulb_price} guilders for {game.ledger.name(chosen)}. April comes, and the whole bed blooms.",
+    blooms(game),
+    wrap(judgment(game, chosen, verdict)),
+    solution(game),
+    wrap(accounts(game, verdict)),
+  ]
+  parts.join("\n\n")
+}
+
+fn blooms(game: Game) -> Text {
+  game.ledger.bulbs()
+    .map(bulb => "{game.ledger.name(bulb)}: {game.puzzle.bed[bulb].color()}")
+    .join("\n")
+}
+
+fn judgment(game: Game, chosen: Size, verdict: Verdict) -> Text {
+  color = game.puzzle.bed[chosen].color()
+  match verdict {
+    :proved => "Yours is {color}, as your records proved that it had to be. Well reasoned!"
+    :unproved_answer(other) =>
+      "Yours is {color}! It was the certain bulb, though by the records that you held, "
+        + "it could still have been {other}."
+    :lucky(other) => "Yours is {color}, but that was luck: it could have been {other}."
+    :wrong => "Yours is {color}, not {game.puzzle.prize}. It will fetch the price of an onion."
+  }
+}
+
+fn solution(game: Game) -> Text {
+  complete = game.puzzle.complete
+  records = game.puzzle.opening.plants_marked(:withheld)
+    .map(plant => "{complete.name(plant)} {game.puzzle.bed[plant].color()}")
+  var text = wrap(
+    "The clerk's records read: {records.join(", ")}. "
+      + "With them, {complete.name(game.puzzle.answer)} was certain:"
+  )
+  for step in game.puzzle.solution(complete) {
+    text.add("\n{pages.bullet(argument.explain(complete, step))}")
+  }
+
+  text
+}
+
+fn accounts(game: Game, verdict: Verdict) -> Text {
+  enough = game.puzzle.records_needed(game.puzzle.opening)
+  purse = game.purse() - bulb_price + verdict.sale_price()
+  "You sell your tulip for {guilders(verdict.sale_price())}, and go home with {guilders(purse)}. "
+    + "You bought {game.records_bought().with_noun("record", "records")}; "
+    + "the proof can be made with {enough.size} ({names(game.ledger, enough)})."
+}
+
+fn guilders(amount: Int) -> Text { amount.with_noun("guilder", "guilders") }
+
+fn names(ledger: Ledger, plants: [Size]) -> Text {
+  plants.map(plant => ledger.name(plant)).join(", ")
+}

@@ -1,0 +1,69 @@
+// What the player reads while the bulbs are still in the ground. These pages are made from the
+// ledger and never from the puzzle, so they can't give away a gene or an unpaid record.
+import unicode
+import unicode/wrapping
+import ./game { bulb_price }
+import ./genes { Color }
+import ./ledger { Bloom, Ledger }
+
+pub fn wrap(text: Str, width: Int = 78) -> Text {
+  wrapping.at_spaces(text, F64(width), word => F64(word.char_count())).join("\n")
+}
+
+pub fn bullet(text: Str) -> Text { "  * " + wrap(text, 74).replace("\n", "\n    ") }
+
+pub fn story(ledger: Ledger, prize: Color) -> Text {
+  wrap(
+    "Haarlem, the winter of 1636. The whole town wants a {prize} tulip, and {ledger.bulbs().size} "
+      + "bulbs that nobody has seen in flower are going for {bulb_price} guilders each. The "
+      + "grower's ledger has gaps, and a clerk will fill some of them for a fee. With all that "
+      + "he has to sell, exactly one bulb is certain to bloom {prize}. Find it, and pay him as "
+      + "little as you can."
+  )
+}
+
+pub const rules = """
+  Every tulip has two pairs of genes. In each pair, one gene came from each
+  parent, and a parent may pass on either of its two.
+
+    Hue   RR or RY  red       R and B blend into purple,
+          BB or BY  blue      and either of them masks Y.
+          RB        purple
+          YY        yellow
+
+    Dye   DD        deep      WW masks the hue. A white tulip
+          DW        pale      still has two hue genes, and
+          WW        white     passes them on.
+  """
+
+fn bloom_text(bloom: Bloom) -> Text {
+  match bloom {
+    :seen(color) => "{color}"
+    :withheld => "(record for sale)"
+    :lost => "(record lost)"
+    :unflowered => "(unflowered)"
+  }
+}
+
+pub fn pedigree(ledger: Ledger) -> Text {
+  var rows: List<List<Text>> = [["PLANT", "PARENTS", "BLOOM"]]
+  for plant, entry in ledger.entries {
+    if starts_group(ledger, plant) { rows.push([]) }
+    parents =
+      entry.parents.map(couple => "{ledger.name(couple.mother)} x {ledger.name(couple.father)}")
+    rows.push([ledger.name(plant), parents else "-", bloom_text(entry.bloom)])
+  }
+
+  unicode.format_table(rows, []).trim_end()
+}
+
+// Each generation is a group, and so are the bulbs.
+fn starts_group(ledger: Ledger, plant: Size) -> Bool {
+  if ledger.bulbs().find(plant) is some(position) { return position == 0 }
+  plant > 0 and generation(ledger, plant) != generation(ledger, plant - 1)
+}
+
+fn generation(ledger: Ledger, plant: Size) -> Int {
+  parents = ledger.entries[plant].parents else return 0
+  1 + max(generation(ledger, parents.mother), generation(ledger, parents.father))
+}

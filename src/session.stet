@@ -1,0 +1,65 @@
+// One game as a conversation, in which each line from the player gets a reply.
+import ./commands { Command }
+import ./ending
+import ./game { Game }
+import ./pages
+import ./puzzle { Puzzle }
+
+pub type Session { game: Game, pub readonly is_over: Bool = false }
+
+pub fn Session.new(take puzzle: Puzzle) -> Session { Session { game: Game(puzzle) } }
+
+pub fn Session.opening(self) -> Text {
+  story = pages.story(@game.ledger, @game.puzzle.prize)
+  "{story}\n\n{pages.rules}\n\n{@ledger_page()}\n\nType help for the commands."
+}
+
+// Returns none if there's nothing to say.
+pub fn Session.reply(edit self, line: Str) -> Text? {
+  command = commands.parse(line, @game.ledger) catch mistake { return mistake.message }
+  @obey(try command)
+}
+
+fn Session.obey(edit self, command: Command) -> Text {
+  match command {
+    :ledger => @ledger_page()
+    :rules => pages.rules
+    :help => commands.help
+    :buy(plant) => @buy(plant)
+    :choose(bulb) => {
+      @is_over = true
+      ending.tell(@game, bulb)
+    }
+    :quit => {
+      @is_over = true
+      "You leave the market without a bulb."
+    }
+  }
+}
+
+fn Session.ledger_page(self) -> Text { "{pages.pedigree(@game.ledger)}\n\n{@status()}" }
+
+fn Session.status(self) -> Text {
+  is_sold_out = @game.ledger.plants_marked(:withheld).is_empty()
+  offer = if is_sold_out {
+    "No records are left to buy."
+  } else {
+    "Next record: {@game.next_fee()}."
+  }
+
+  "Prized: {@game.puzzle.prize}. Purse: {@game.purse()} guilders. {offer}"
+}
+
+fn Session.buy(edit self, plant: Size) -> Text {
+  name = @game.ledger.name(plant)
+  fee = @game.next_fee()
+  color = @game.buy(plant) catch refusal {
+    return match refusal {
+      :already_known(known) => "You already know that {name} bloomed {known}."
+      :lost => "{name}'s record is lost for good. Its relatives may tell you something."
+      :unflowered => "Nobody has seen {name} in flower. To stake all on it, type: choose {name}"
+    }
+  }
+
+  "You pay {fee} guilders. The record says that {name} bloomed {color}.\n{@status()}"
+}
