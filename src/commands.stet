@@ -1,17 +1,31 @@
 // Reads a line that the player typed.
-import ./ledger { Ledger }
+import ./ledger { Fact, Ledger }
+import ./marks
 
-pub type Command = ledger | rules | help | quit | buy(Size) | choose(Size)
+pub type Command =
+  | ledger
+  | note(Size, List<Fact>)
+  | erase(Size)
+  | check
+  | buy(Size)
+  | choose(Size)
+  | rules
+  | help
+  | quit
 
 // A line that can't be obeyed, and what to tell the player.
 pub data Mistake { message: Text }
 
 pub const help = """
   ledger            show the pedigree
+  note NAME MARKS   pencil in what a plant must carry, as in: note Anna RB D?
+  erase NAME        rub out a plant's marks
+  check             ask which marks are certain (counts as a hint)
   buy NAME          pay for a missing record
   choose NUMBER     buy that bulb, and watch the whole bed bloom
   rules, help, quit
 
+  Marks: RB is that pair, RR/RY is either, R? carries an R, and -Y has no Y.
   A name's first letter is enough, and a bulb goes by its number.
   """
 
@@ -26,6 +40,9 @@ pub fn parse(line: Str, ledger: Ledger) -> Command? {
     "rules" => alone(:rules, verb, rest)
     "help" | "?" => :help
     "quit" | "exit" => alone(:quit, verb, rest)
+    "note" | "n" | "pencil" => note(ledger, rest)
+    "erase" => :erase(only_plant(ledger, verb, rest))
+    "check" => alone(:check, verb, rest)
     "buy" => :buy(only_plant(ledger, verb, rest))
     "choose" => :choose(only_bulb(ledger, rest))
     else => fail Mistake { message: "That isn't a command. Type help for the list." }
@@ -35,6 +52,30 @@ pub fn parse(line: Str, ledger: Ledger) -> Command? {
 fn alone(take command: Command, verb: Str, rest: [Str]) -> Command {
   if not rest.is_empty() { fail Mistake { message: "Type {verb} by itself." } }
   command
+}
+
+fn note(ledger: Ledger, rest: [Str]) -> Command {
+  if rest.size < 2 {
+    fail Mistake { message: "Name a plant and its genes, as in: note Anna RB D?" }
+  }
+
+  plant = named_plant(ledger, rest[0])
+  var facts = List<Fact>()
+  for word in rest[1..] {
+    fact = marks.parse(word, plant)
+      else fail Mistake { message: "A mark looks like RB, DW, RR/RY, R? or -Y." }
+    if edit facts.first_where(other => other.trait == fact.trait) is some(earlier) {
+      earlier.narrow(fact)
+    } else {
+      facts.push(fact)
+    }
+  }
+
+  if facts.any(fact => fact.pairs.is_empty()) {
+    fail Mistake { message: "No pair of genes fits all those marks." }
+  }
+
+  :note(plant, facts)
 }
 
 fn only_plant(ledger: Ledger, verb: Str, rest: [Str]) -> Size {

@@ -4,14 +4,14 @@ import ./game { Game, Verdict, bulb_price }
 import ./ledger { Ledger }
 import ./pages { wrap }
 
-pub fn tell(game: Game, chosen: Size) -> Text {
+pub fn tell(game: Game, chosen: Size, hints: Int) -> Text {
   verdict = game.verdict(chosen)
   parts: List<Text> = [
     "You pay {bulb_price} guilders for {game.ledger.name(chosen)}. April comes, and the whole bed blooms.",
     blooms(game),
     wrap(judgment(game, chosen, verdict)),
     solution(game),
-    wrap(accounts(game, verdict)),
+    wrap(accounts(game, verdict, hints)),
   ]
   parts.join("\n\n")
 }
@@ -49,12 +49,13 @@ fn solution(game: Game) -> Text {
   text
 }
 
-fn accounts(game: Game, verdict: Verdict) -> Text {
+fn accounts(game: Game, verdict: Verdict, hints: Int) -> Text {
   enough = game.puzzle.records_needed(game.puzzle.opening)
   purse = game.purse() - bulb_price + verdict.sale_price()
   "You sell your tulip for {guilders(verdict.sale_price())}, and go home with {guilders(purse)}. "
-    + "You bought {game.records_bought().with_noun("record", "records")}; "
-    + "the proof can be made with {enough.size} ({names(game.ledger, enough)})."
+    + "You took {hints.with_noun("hint", "hints")} "
+    + "and bought {game.records_bought().with_noun("record", "records")}. "
+    + "The proof can be made with {enough.size} ({names(game.ledger, enough)})."
 }
 
 fn guilders(amount: Int) -> Text { amount.with_noun("guilder", "guilders") }

@@ -34,6 +34,9 @@ pub fn Fact.implies(self, other: Fact) -> Bool {
   @plant == other.plant and @trait == other.trait and @pairs.all(pair => other.pairs.has(pair))
 }
 
+// Adds what another fact says about the same plant and trait.
+pub fn Fact.narrow(edit self, other: Fact) { @pairs.retain(pair => other.pairs.has(pair)) }
+
 // Returns the facts that together say that the plant has this color.
 pub fn facts_for_color(plant: Size, color: Color) -> List<Fact> {
   Trait.all.map(trait => Fact { plant, trait, pairs: color.pairs(trait) })

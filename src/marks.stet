@@ -33,3 +33,23 @@ pub fn phrase(fact: Fact) -> Text {
     :listed => "be {fact.pairs.map(pair => pair.letters()).join(" or ")}"
   }
 }
+
+// Reads a mark in either case. A gene's letter alone is short for "R?".
+pub fn parse(word: Str, plant: Size) -> Fact? {
+  var named = List<Pair>()
+  for part in word.upper_ascii().split('/') { named.append(try parse_pairs(part)) }
+  trait = (try named.first()).trait()
+  if named.any(pair => pair.trait() != trait) { return none }
+  Fact { plant, trait, pairs: trait.pairs().filter(pair => named.has(pair)) }
+}
+
+fn parse_pairs(part: Str) -> List<Pair>? {
+  match part.bytes {
+    [letter] | [letter, '?'] => pairs_with(try parse_gene(letter))
+    ['-', letter] => pairs_without(try parse_gene(letter))
+    [one, other] => [try Pair.from_genes(try parse_gene(one), try parse_gene(other))]
+    else => none
+  }
+}
+
+fn parse_gene(letter: u8) -> Gene? { Gene.all.first_where(gene => gene.letter.bytes == [letter]) }

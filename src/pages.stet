@@ -5,6 +5,8 @@ import unicode/wrapping
 import ./game { bulb_price }
 import ./genes { Color }
 import ./ledger { Bloom, Ledger }
+import ./marks
+import ./notebook { Notebook, standing }
 
 pub fn wrap(text: Str, width: Int = 78) -> Text {
   wrapping.at_spaces(text, F64(width), word => F64(word.char_count())).join("\n")
@@ -45,13 +47,22 @@ fn bloom_text(bloom: Bloom) -> Text {
   }
 }
 
-pub fn pedigree(ledger: Ledger) -> Text {
-  var rows: List<List<Text>> = [["PLANT", "PARENTS", "BLOOM"]]
+pub fn pencil(notebook: Notebook, plant: Size) -> Text {
+  notebook.about(plant).map(marks.write).join(" ")
+}
+
+pub fn pedigree(ledger: Ledger, notebook: Notebook) -> Text {
+  var rows: List<List<Text>> = [["PLANT", "PARENTS", "BLOOM", "PENCIL"]]
   for plant, entry in ledger.entries {
     if starts_group(ledger, plant) { rows.push([]) }
     parents =
       entry.parents.map(couple => "{ledger.name(couple.mother)} x {ledger.name(couple.father)}")
-    rows.push([ledger.name(plant), parents else "-", bloom_text(entry.bloom)])
+    rows.push([
+      ledger.name(plant),
+      parents else "-",
+      bloom_text(entry.bloom),
+      pencil(notebook, plant),
+    ])
   }
 
   unicode.format_table(rows, []).trim_end()
@@ -66,4 +77,21 @@ fn starts_group(ledger: Ledger, plant: Size) -> Bool {
 fn generation(ledger: Ledger, plant: Size) -> Int {
   parents = ledger.entries[plant].parents else return 0
   1 + max(generation(ledger, parents.mother), generation(ledger, parents.father))
+}
+
+pub fn review(ledger: Ledger, notebook: Notebook) -> Text {
+  var lines = List<Text>()
+  for plant in 0..ledger.entries.size {
+    for mark in notebook.about(plant) {
+      comment = match standing(ledger, mark) {
+        :certain => "certain."
+        :guess(pair) => "possible, but not certain. By your records it could be {pair.letters()}."
+        :impossible => "your records rule that out."
+      }
+
+      lines.push("{ledger.name(plant)} {marks.write(mark)}: {comment}")
+    }
+  }
+
+  lines.join("\n")
 }

@@ -2,10 +2,16 @@
 import ./commands { Command }
 import ./ending
 import ./game { Game }
+import ./notebook { Notebook }
 import ./pages
 import ./puzzle { Puzzle }
 
-pub type Session { game: Game, pub readonly is_over: Bool = false }
+pub type Session {
+  game: Game,
+  notebook: Notebook = Notebook(),
+  hints_taken: Int = 0,
+  pub readonly is_over: Bool = false,
+}
 
 pub fn Session.new(take puzzle: Puzzle) -> Session { Session { game: Game(puzzle) } }
 
@@ -25,10 +31,19 @@ fn Session.obey(edit self, command: Command) -> Text {
     :ledger => @ledger_page()
     :rules => pages.rules
     :help => commands.help
+    :note(plant, facts) => {
+      for fact in facts { @notebook.write(copy fact) }
+      "{@game.ledger.name(plant)}: {pages.pencil(@notebook, plant)}"
+    }
+    :erase(plant) => {
+      @notebook.erase(plant)
+      "{@game.ledger.name(plant)}: no marks"
+    }
+    :check => @check()
     :buy(plant) => @buy(plant)
     :choose(bulb) => {
       @is_over = true
-      ending.tell(@game, bulb)
+      ending.tell(@game, bulb, @hints_taken)
     }
     :quit => {
       @is_over = true
@@ -37,7 +52,7 @@ fn Session.obey(edit self, command: Command) -> Text {
   }
 }
 
-fn Session.ledger_page(self) -> Text { "{pages.pedigree(@game.ledger)}\n\n{@status()}" }
+fn Session.ledger_page(self) -> Text { "{pages.pedigree(@game.ledger, @notebook)}\n\n{@status()}" }
 
 fn Session.status(self) -> Text {
   is_sold_out = @game.ledger.plants_marked(:withheld).is_empty()
@@ -48,6 +63,12 @@ fn Session.status(self) -> Text {
   }
 
   "Prized: {@game.puzzle.prize}. Purse: {@game.purse()} guilders. {offer}"
+}
+
+fn Session.check(edit self) -> Text {
+  if @notebook.is_empty() { return "You haven't penciled anything in yet." }
+  @hints_taken += 1
+  pages.review(@game.ledger, @notebook)
 }
 
 fn Session.buy(edit self, plant: Size) -> Text {

@@ -11,7 +11,7 @@ fn last_reply(lines: [Str]) -> Text {
 
 test "a bought record goes into the ledger" {
   expect last_reply([each("buy Dirk", "  BUY d ", "buy di"), "ledger"]) == """
-    PLANT   PARENTS      BLOOM
+    PLANT   PARENTS      BLOOM              PENCIL
     Anna    -            deep purple
     Bram    -            (record for sale)
 
@@ -36,6 +36,10 @@ test "a mistake is explained, and changes nothing" {
     ("choose anna", "Choose a bulb by its number, from 1 to 2."),
     ("choose 0", "Choose a bulb by its number, from 1 to 2."),
     ("choose 3", "Choose a bulb by its number, from 1 to 2."),
+    ("note anna", "Name a plant and its genes, as in: note Anna RB D?"),
+    ("note anna dd red", "A mark looks like RB, DW, RR/RY, R? or -Y."),
+    ("note anna r b y", "No pair of genes fits all those marks."),
+    ("check", "You haven't penciled anything in yet."),
     ("quit it", "Type quit by itself."),
   )
   var session = Session(purple_puzzle())
@@ -54,4 +58,21 @@ test "the ending tells proof from guesswork, and settles the accounts" {
   expect wrong.contains("Yours is deep blue, not deep purple")
     and wrong.contains("go home with 61 guilders")
   expect wrong.contains("With them, bulb 1 was certain")
+}
+
+test "a mark replaces the last one for its trait, and stays until it's erased" {
+  expect said(["note c dd", "note cato ry", "note c rr"]) == "Cato: RR DD"
+  expect said(["note bulb 1 r -y"]) == "bulb 1: RR/RB"
+  expect said(["note c dd r", "ledger"]).contains("deep red           R? DD")
+  expect not said(["note c dd r", "erase c", "ledger"]).contains("DD")
+}
+
+test "check goes by the records held, and not by the real genes" {
+  expect last_reply(["note d bb", "note c rr", "note a yy", "check"]) == """
+    Anna YY: your records rule that out.
+    Cato RR: possible, but not certain. By your records it could be RY.
+    Dirk BB: possible, but not certain. By your records it could be RR.
+    """
+  expect said(["note c rr", "buy b", "check"]) == "Cato RR: certain."
+  expect said(["note c rr", "check", "choose 1"]).contains("You took 1 hint ")
 }
