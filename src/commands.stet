@@ -7,6 +7,7 @@ pub type Command =
   | note(Size, List<Fact>)
   | erase(Size)
   | check
+  | hint
   | buy(Size)
   | choose(Size)
   | rules
@@ -21,6 +22,7 @@ pub const help = """
   note NAME MARKS   pencil in what a plant must carry, as in: note Anna RB D?
   erase NAME        rub out a plant's marks
   check             ask which marks are certain (counts as a hint)
+  hint              have the next step explained and penciled in
   buy NAME          pay for a missing record
   choose NUMBER     buy that bulb, and watch the whole bed bloom
   rules, help, quit
@@ -43,6 +45,7 @@ pub fn parse(line: Str, ledger: Ledger) -> Command? {
     "note" | "n" | "pencil" => note(ledger, rest)
     "erase" => :erase(only_plant(ledger, verb, rest))
     "check" => alone(:check, verb, rest)
+    "hint" => alone(:hint, verb, rest)
     "buy" => :buy(only_plant(ledger, verb, rest))
     "choose" => :choose(only_bulb(ledger, rest))
     else => fail Mistake { message: "That isn't a command. Type help for the list." }

@@ -188,7 +188,11 @@ pub fn Findings.new(ledger: Ledger) -> Findings {
   Findings { hue, dye }
 }
 
-pub fn Findings.shows(self, plant: Size, color: Color) -> Bool {
+pub fn Findings.implies(self, fact: Fact) -> Bool {
+  @hue.facts[fact.plant].implies(fact) or @dye.facts[fact.plant].implies(fact)
+}
+
+fn Findings.shows(self, plant: Size, color: Color) -> Bool {
   @hue.facts[plant].pairs.all(pair => color.allows(pair))
     and @dye.facts[plant].pairs.all(pair => color.allows(pair))
 }

@@ -25,6 +25,29 @@ pub fn Notebook.write(edit self, take fact: Fact) {
 
 pub fn Notebook.erase(edit self, plant: Size) { @marks.retain(mark => mark.plant != plant) }
 
+fn Notebook.certain_mark(self, ledger: Ledger, plant: Size, trait: Trait) -> Fact? {
+  mark = try @get(plant, trait)
+  if standing(ledger, mark) == :certain { mark } else { none }
+}
+
+// A guess doesn't count, even if it happens to be right.
+pub fn Notebook.knows(self, ledger: Ledger, fact: Fact) -> Bool {
+  @certain_mark(ledger, fact.plant, fact.trait) is some(mark) and mark.implies(fact)
+}
+
+// Pencils in a hint, adding it to the player's own mark if that was certain. Otherwise it replaces
+// their mark, and returns it.
+pub fn Notebook.learn(edit self, ledger: Ledger, take fact: Fact) -> Fact? {
+  var replaced = @get(fact.plant, fact.trait)
+  if @certain_mark(ledger, fact.plant, fact.trait) is some(mark) {
+    fact.narrow(mark)
+    replaced = none
+  }
+
+  @write(fact)
+  replaced
+}
+
 // A guess comes with a pair that the plant could have instead.
 pub type Standing = certain | guess(Pair) | impossible
 

@@ -1,7 +1,11 @@
 // One game as a conversation, in which each line from the player gets a reply.
+import ./argument
 import ./commands { Command }
+import ./deduction { Step }
 import ./ending
 import ./game { Game }
+import ./hints
+import ./marks
 import ./notebook { Notebook }
 import ./pages
 import ./puzzle { Puzzle }
@@ -40,6 +44,7 @@ fn Session.obey(edit self, command: Command) -> Text {
       "{@game.ledger.name(plant)}: no marks"
     }
     :check => @check()
+    :hint => pages.wrap(@hint())
     :buy(plant) => @buy(plant)
     :choose(bulb) => {
       @is_over = true
@@ -69,6 +74,23 @@ fn Session.check(edit self) -> Text {
   if @notebook.is_empty() { return "You haven't penciled anything in yet." }
   @hints_taken += 1
   pages.review(@game.ledger, @notebook)
+}
+
+fn Session.hint(edit self) -> Text {
+  @hints_taken += 1
+  match hints.next(@game, @notebook) {
+    :step(step) => @teach(step)
+    :record(plant) =>
+      "The clerk whispers that {@game.ledger.name(plant)}'s record is worth its fee."
+    :bulb(bulb) =>
+      "Your records prove that {@game.ledger.name(bulb)} will bloom {@game.puzzle.prize}."
+  }
+}
+
+fn Session.teach(edit self, step: Step) -> Text {
+  replaced = @notebook.learn(@game.ledger, step.after)
+  aside = replaced.map(mark => " over your {marks.write(mark)}, which wasn't certain") else ""
+  "{argument.explain(@game.ledger, step)}\n(Penciled in{aside}.)"
 }
 
 fn Session.buy(edit self, plant: Size) -> Text {

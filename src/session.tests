@@ -1,3 +1,4 @@
+import ./dealer { Level }
 import ./samples { purple_puzzle }
 
 // Returns the reply to the last line, with its line breaks as spaces.
@@ -75,4 +76,62 @@ test "check goes by the records held, and not by the real genes" {
     """
   expect said(["note c rr", "buy b", "check"]) == "Cato RR: certain."
   expect said(["note c rr", "check", "choose 1"]).contains("You took 1 hint ")
+}
+
+test "a hint says nothing that depends on an unpaid record" {
+  expect said(["hint"]) == "The clerk whispers that Bram's record is worth its fee."
+  expect said(["buy b", "hint"]).ends_with("Cato (deep red, RR/RY) must be RR. (Penciled in.)")
+  expect said(["buy b", "hint", "hint"])
+    == "The clerk whispers that Dirk's record is worth its fee."
+}
+
+test "a hint skips what the player has worked out, and corrects what they got wrong" {
+  expect said(["buy b", "note c rr", "hint"]).contains("Dirk's record")
+  expect said(["buy b", "note c ry", "hint"]).ends_with("over your RY, which wasn't certain.)")
+}
+
+// Does as the hints say, and returns the ending.
+fn follow_hints(edit session: Session) -> Text {
+  for _ in 0..100 {
+    hint = hints.next(session.game, session.notebook)
+    _ = session.reply("hint")
+    match hint {
+      :step(step) => expect session.notebook.knows(session.game.ledger, step.after)
+      :record(plant) => expect session.obey(:buy(plant)).starts_with("You pay")
+      :bulb(bulb) => return session.obey(:choose(bulb))
+    }
+  }
+
+  panic("the hints go around in circles")
+}
+
+test "hints lead to a proved bulb, through just the records that are needed" {
+  puzzle = dealer.deal(each(Level.all), each(10..14))
+  var session = Session(puzzle)
+  expect follow_hints(edit session).contains("as your records proved")
+  expect session.game.records_bought() == puzzle.records_needed(puzzle.opening).size
+}
+
+type Verb = note | erase | buy | check | hint | ledger
+type Subject = a | b | c | d | e | f | g | h | i
+type Scribble = rr | rb | by | yy | r | y | dd | w
+
+test "hints still get there after any marks and purchases" (
+  seed: u8,
+  moves: List<(Verb, Subject, Scribble)>,
+) {
+  var session = Session(dealer.deal(:apprentice, seed))
+  for (verb, subject, scribble) in moves {
+    _ = session.reply(match verb {
+      :note => "note {subject.name} {scribble.name}"
+      :erase | :buy => "{verb.name} {subject.name}"
+      :check | :hint | :ledger => "{verb.name}"
+    })
+  }
+
+  expect follow_hints(edit session).contains("as your records proved")
+}
+
+test "no line causes a panic" (text: Text) {
+  _ = said([each("", "note ", "note a ", "buy ", "choose ") + text])
 }
