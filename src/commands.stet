@@ -4,6 +4,7 @@ import ./marks
 
 pub type Command =
   | ledger
+  | show(Size)
   | note(Size, List<Fact>)
   | erase(Size)
   | check
@@ -19,6 +20,7 @@ pub data Mistake { message: Text }
 
 pub const help = """
   ledger            show the pedigree
+  show NAME         show a plant's ancestors and children
   note NAME MARKS   pencil in what a plant must carry, as in: note Anna RB D?
   erase NAME        rub out a plant's marks
   check             ask which marks are certain (counts as a hint)
@@ -42,6 +44,7 @@ pub fn parse(line: Str, ledger: Ledger) -> Command? {
     "rules" => alone(:rules, verb, rest)
     "help" | "?" => :help
     "quit" | "exit" => alone(:quit, verb, rest)
+    "show" | "s" => :show(only_plant(ledger, verb, rest))
     "note" | "n" | "pencil" => note(ledger, rest)
     "erase" => :erase(only_plant(ledger, verb, rest))
     "check" => alone(:check, verb, rest)

@@ -79,6 +79,37 @@ fn generation(ledger: Ledger, plant: Size) -> Int {
   1 + max(generation(ledger, parents.mother), generation(ledger, parents.father))
 }
 
+pub fn family(ledger: Ledger, notebook: Notebook, plant: Size) -> Text {
+  var lines: List<Text> = [summary(ledger, notebook, plant)]
+  lines.append(ancestors(ledger, notebook, plant))
+  children = ledger.children(plant)
+  if not children.is_empty() { lines.push("\nChildren") }
+  for child in children {
+    parents = ledger.entries[child].parents else panic("a child has parents")
+    mate = if parents.mother == plant { parents.father } else { parents.mother }
+    lines.push("  {summary(ledger, notebook, child)}, with {summary(ledger, notebook, mate)}")
+  }
+
+  lines.join("\n")
+}
+
+fn ancestors(ledger: Ledger, notebook: Notebook, plant: Size) -> List<Text> {
+  parents = ledger.entries[plant].parents else return []
+  var lines = List<Text>()
+  for (parent, branch, below) in [(parents.mother, "|- ", "|  "), (parents.father, "`- ", "   ")] {
+    lines.push(branch + summary(ledger, notebook, parent))
+    for line in ancestors(ledger, notebook, parent) { lines.push(below + line) }
+  }
+
+  lines
+}
+
+fn summary(ledger: Ledger, notebook: Notebook, plant: Size) -> Text {
+  text = "{ledger.name(plant)} {bloom_text(ledger.entries[plant].bloom)}"
+  penciled = pencil(notebook, plant)
+  if penciled.is_empty() { text } else { "{text} [{penciled}]" }
+}
+
 pub fn review(ledger: Ledger, notebook: Notebook) -> Text {
   var lines = List<Text>()
   for plant in 0..ledger.entries.size {

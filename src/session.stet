@@ -33,6 +33,7 @@ pub fn Session.reply(edit self, line: Str) -> Text? {
 fn Session.obey(edit self, command: Command) -> Text {
   match command {
     :ledger => @ledger_page()
+    :show(plant) => pages.family(@game.ledger, @notebook, plant)
     :rules => pages.rules
     :help => commands.help
     :note(plant, facts) => {

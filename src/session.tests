@@ -68,6 +68,26 @@ test "a mark replaces the last one for its trait, and stays until it's erased" {
   expect not said(["note c dd r", "erase c", "ledger"]).contains("DD")
 }
 
+test "show draws a plant's ancestors, and lists its children" {
+  expect last_reply(["note a rb dd", "show 1"]) == """
+    bulb 1 (unflowered)
+    |- Cato deep red
+    |  |- Anna deep purple [RB DD]
+    |  `- Bram (record for sale)
+    `- Dirk (record for sale)
+       |- Anna deep purple [RB DD]
+       `- Bram (record for sale)
+    """
+  expect last_reply(["show bram"]) == """
+    Bram (record for sale)
+
+    Children
+      Cato deep red, with Anna deep purple
+      Dirk (record for sale), with Anna deep purple
+      bulb 2 (unflowered), with Anna deep purple
+    """
+}
+
 test "check goes by the records held, and not by the real genes" {
   expect last_reply(["note d bb", "note c rr", "note a yy", "check"]) == """
     Anna YY: your records rule that out.
