@@ -1,14 +1,16 @@
 // Spring, when the whole bed blooms.
+import colors { ColorSupport }
 import ./argument
 import ./game { Game, Verdict, bulb_price }
 import ./ledger { Ledger }
 import ./pages { wrap }
+import ./paint
 
-pub fn tell(game: Game, chosen: Size, hints: Int) -> Text {
+pub fn tell(game: Game, chosen: Size, hints: Int, support: ColorSupport) -> Text {
   verdict = game.verdict(chosen)
   parts: List<Text> = [
     "You pay {bulb_price} guilders for {game.ledger.name(chosen)}. April comes, and the whole bed blooms.",
-    blooms(game),
+    blooms(game, chosen, support),
     wrap(judgment(game, chosen, verdict)),
     solution(game),
     wrap(accounts(game, verdict, hints)),
@@ -16,10 +18,10 @@ pub fn tell(game: Game, chosen: Size, hints: Int) -> Text {
   parts.join("\n\n")
 }
 
-fn blooms(game: Game) -> Text {
-  game.ledger.bulbs()
-    .map(bulb => "{game.ledger.name(bulb)}: {game.puzzle.bed[bulb].color()}")
-    .join("\n")
+fn blooms(game: Game, chosen: Size, support: ColorSupport) -> Text {
+  bulbs = game.ledger.bulbs()
+  position = bulbs.find(chosen) else panic("only a bulb can be chosen")
+  paint.bed(bulbs.map(bulb => game.puzzle.bed[bulb].color()), position, support)
 }
 
 fn judgment(game: Game, chosen: Size, verdict: Verdict) -> Text {

@@ -1,4 +1,5 @@
 // One game as a conversation, in which each line from the player gets a reply.
+import colors { ColorSupport }
 import ./argument
 import ./commands { Command }
 import ./deduction { Step }
@@ -8,26 +9,32 @@ import ./hints
 import ./marks
 import ./notebook { Notebook }
 import ./pages
+import ./paint
 import ./puzzle { Puzzle }
 
 pub type Session {
   game: Game,
+  support: ColorSupport,
   notebook: Notebook = Notebook(),
   hints_taken: Int = 0,
   pub readonly is_over: Bool = false,
 }
 
-pub fn Session.new(take puzzle: Puzzle) -> Session { Session { game: Game(puzzle) } }
+pub fn Session.new(take puzzle: Puzzle, support: ColorSupport = :plain) -> Session {
+  Session { game: Game(puzzle), support }
+}
 
 pub fn Session.opening(self) -> Text {
   story = pages.story(@game.ledger, @game.puzzle.prize)
-  "{story}\n\n{pages.rules}\n\n{@ledger_page()}\n\nType help for the commands."
+  text = "{story}\n\n{pages.rules}\n\n{@ledger_page()}\n\n{commands.reminder}"
+  paint.color_names(text, @support)
 }
 
 // Returns none if there's nothing to say.
 pub fn Session.reply(edit self, line: Str) -> Text? {
   command = commands.parse(line, @game.ledger) catch mistake { return mistake.message }
-  @obey(try command)
+  text = @obey(try command)
+  paint.color_names(text, @support)
 }
 
 fn Session.obey(edit self, command: Command) -> Text {
@@ -49,7 +56,7 @@ fn Session.obey(edit self, command: Command) -> Text {
     :buy(plant) => @buy(plant)
     :choose(bulb) => {
       @is_over = true
-      ending.tell(@game, bulb, @hints_taken)
+      ending.tell(@game, bulb, @hints_taken, @support)
     }
     :quit => {
       @is_over = true
