@@ -47,8 +47,12 @@ fn attempt(edit rng: Rng, take plot: Garden, crosses: [Parents], level: Level) -
     prize = sure_prize(findings, winner, level) else continue
     if not is_hard_enough(plot.ledger, winner, prize, level) { continue }
     others = crosses.filter(cross => sure_color(findings, cross) != prize)
+    var stall: List<Parents> = [winner]
+    stock(edit stall, others.filter(cross => look_alike(plot.bed, cross, winner)), 2)
+    if stall.size == 1 and level != :apprentice { continue }
     opening = withhold(edit rng, plot.ledger, winner, prize, level) else continue
-    stall = choose_stall(edit rng, opening, winner, others, prize, level) else continue
+    if not fill_stall(edit rng, edit stall, opening, others, prize, level) { continue }
+    rng.shuffle(edit stall)
     return plant_stall(edit rng, Garden { ledger: opening, bed: plot.bed }, stall, prize)
   }
 
@@ -155,23 +159,29 @@ fn rivals(edit rng: Rng, opening: Ledger, crosses: [Parents], prize: Color) -> L
   found
 }
 
-// Returns the parents of the bulbs for sale: the winner, its rivals, and then any that might do.
-fn choose_stall(
+// Whether two crosses are between the same colors. With the winner's double on the stall, the
+// player can't go by the parents' looks alone.
+fn look_alike(bed: [Genome], one: Parents, other: Parents) -> Bool {
+  first = [bed[one.mother].color(), bed[one.father].color()]
+  second = [bed[other.mother].color(), bed[other.father].color()]
+  first == second or first == [second[1], second[0]]
+}
+
+// Adds rivals, and then any crosses that might give the prize. Returns false if there are too few.
+fn fill_stall(
   edit rng: Rng,
+  edit stall: List<Parents>,
   opening: Ledger,
-  winner: Parents,
   others: [Parents],
   prize: Color,
   level: Level,
-) -> List<Parents>? {
-  var stall: List<Parents> = [winner]
-  stock(edit stall, rivals(edit rng, opening, others, prize), level.bulbs - 1)
-  if stall.size == 1 { return none }
+) -> Bool {
+  contenders = rivals(edit rng, opening, others, prize)
+  stock(edit stall, contenders, level.bulbs)
+  if not stall.any(cross => contenders.has(cross)) { return false }
   known = Findings(opening)
   stock(edit stall, others.filter(cross => might_give(known, cross, prize)), level.bulbs)
-  if stall.size < level.bulbs { return none }
-  rng.shuffle(edit stall)
-  stall
+  stall.size == level.bulbs
 }
 
 // No plant is the parent of more than two bulbs, or it would give the answer away.

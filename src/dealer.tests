@@ -28,3 +28,10 @@ test "a seed always deals the same puzzle" {
   expect deal(:journeyman, 7) == deal(:journeyman, 7)
   expect deal(:journeyman, 7) != deal(:journeyman, 8)
 }
+
+test "above apprentice, another bulb's parents look just like the answer's" {
+  dealt = deal(each(:journeyman, :master), each(20..23))
+  crosses = dealt.opening.bulbs().filter_map(bulb => dealt.opening.entries[bulb].parents)
+  winner = dealt.opening.entries[dealt.answer].parents else panic("a bulb has parents")
+  expect crosses.count(cross => look_alike(dealt.bed, cross, winner)) >= 2
+}
