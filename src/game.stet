@@ -6,8 +6,11 @@ import ./search
 
 // In guilders. Each record costs `fee_step` more than the one before.
 pub const bulb_price = 200
-pub const fee_step = 20
-const prized_value = 1000
+const fee_step = 20
+
+// The gap between these is more than all the fees at any level, so a guess never beats a proof.
+pub const proved_value = 1000
+const unproved_value = 500
 const common_value = 1
 
 pub type Game { pub readonly puzzle: Puzzle, pub readonly ledger: Ledger }
@@ -78,6 +81,9 @@ pub fn Game.verdict(self, bulb: Size) -> Verdict {
 
   claim (result == :proved) == @ledger.guarantees(bulb, @puzzle.prize)
   claim (result == :wrong) == (@puzzle.bed[bulb].color() != @puzzle.prize)
+  claim if result is :unproved_answer(other) | :lucky(other) {
+    other != @puzzle.prize and @ledger.could_bloom(bulb, other)
+  }
 
   if @puzzle.bed[bulb].color() != @puzzle.prize { return :wrong }
   other = search.other_color(@ledger, bulb, @puzzle.prize) else return :proved
@@ -85,5 +91,9 @@ pub fn Game.verdict(self, bulb: Size) -> Verdict {
 }
 
 pub fn Verdict.sale_price(self) -> Int {
-  if self == :wrong { common_value } else { prized_value }
+  match self {
+    :proved => proved_value
+    :unproved_answer(_) | :lucky(_) => unproved_value
+    :wrong => common_value
+  }
 }

@@ -1,3 +1,4 @@
+import ./dealer { Level }
 import ./genes { Genome }
 import ./samples { bed_with, purple_family, purple_puzzle }
 
@@ -33,4 +34,8 @@ test "another bulb that happens to have the prized color is luck" {
   bed[5] = Genome { hue: :rb, dye: :dd }
   puzzle = Puzzle.checked(purple_family(:withheld), bed, :deep(:purple)) else panic("refused")
   expect Game(puzzle).verdict(5) == :lucky(:deep(:red))
+}
+
+test "a proof with every record earns more than a guess with none" {
+  expect proved_value - total_fees(each(Level.all).records) > unproved_value
 }

@@ -84,6 +84,10 @@ pub spec fn Ledger.leaves_open(self, plant: Size, genome: Genome) -> Bool {
   plant < @entries.size and any bed: [Genome] { @allows(bed) and bed[plant] == genome }
 }
 
+pub spec fn Ledger.could_bloom(self, plant: Size, color: Color) -> Bool {
+  any genome: Genome { @leaves_open(plant, genome) and genome.color() == color }
+}
+
 pub fn Ledger.agrees_with(self, bed: [Genome]) -> Bool {
   claim result == @allows(bed)
 

@@ -2,7 +2,7 @@
 // ledger and never from the puzzle, so they can't give away a gene or an unpaid record.
 import unicode
 import unicode/wrapping
-import ./game { bulb_price }
+import ./game { bulb_price, proved_value }
 import ./genes { Color }
 import ./ledger { Bloom, Ledger }
 import ./marks
@@ -20,7 +20,8 @@ pub fn story(ledger: Ledger, prize: Color) -> Text {
       + "bulbs that nobody has seen in flower are going for {bulb_price} guilders each. The "
       + "grower's ledger has gaps, and a clerk will fill some of them for a fee. With all that "
       + "he has to sell, exactly one bulb is certain to bloom {prize}. Find it, and pay him as "
-      + "little as you can."
+      + "little as you can. With records that prove its color, it will fetch "
+      + "{proved_value.with_commas()} guilders. A lucky guess gets half."
   )
 }
 

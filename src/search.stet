@@ -94,6 +94,7 @@ pub fn other_color(ledger: Ledger, plant: Size, color: Color) -> Color? {
   require plant < ledger.entries.size
 
   claim (result is none) == ledger.guarantees(plant, color)
+  claim if result is some(other) { other != color and ledger.could_bloom(plant, other) }
 
   other_hue = exception_to(ledger, Fact { plant, trait: :hue, pairs: color.pairs(:hue) })
   other_dye = exception_to(ledger, Fact { plant, trait: :dye, pairs: color.pairs(:dye) })

@@ -53,8 +53,7 @@ test "the ending tells proof from guesswork, and settles the accounts" {
   expect proved.contains("as your records proved")
     and proved.contains("go home with 1,000 guilders")
   guessed = said(["choose 1"])
-  expect guessed.contains("could still have been")
-    and guessed.contains("go home with 1,060 guilders")
+  expect guessed.contains("could still have been") and guessed.contains("go home with 560 guilders")
   wrong = said(["choose 2"])
   expect wrong.contains("Yours is deep blue, not deep purple")
     and wrong.contains("go home with 61 guilders")
