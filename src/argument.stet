@@ -65,7 +65,7 @@ pub fn explain(ledger: Ledger, step: Step) -> Text {
 fn introduce(ledger: Ledger, fact: Fact) -> Text {
   var known = List<Text>()
   if ledger.entries[fact.plant].bloom is :seen(color) { known.push("{color}") }
-  if not fact.is_unknown() { known.push(marks.write(fact)) }
+  if not fact.is_unknown() { known.push(marks.describe(fact)) }
   name = ledger.name(fact.plant)
   if known.is_empty() { name } else { "{name} ({known.join(", ")})" }
 }

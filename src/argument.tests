@@ -35,7 +35,7 @@ test "a step from a child names the mate only if that matters" {
 
   expect words(ledger, [Fact { plant: 0, trait: :hue, pairs: [:ry] }]) == [
     "Cato (pale yellow, YY) took one hue gene from Anna (white). So Anna must carry Y.",
-    "Dirk (pale red, RR/RY) took one hue gene from Anna (white, Y?), and the other from "
+    "Dirk (pale red, RR/RY) took one hue gene from Anna (white, carries Y), and the other from "
       + "Bram (deep yellow, YY). So Anna must be RY.",
   ]
 }

@@ -18,7 +18,7 @@ pub type Command =
 // A line that can't be obeyed, and what to tell the player.
 pub data Mistake { message: Text }
 
-pub const reminder = "Type show 1, note NAME GENES, buy NAME, hint, choose NUMBER or help."
+pub const reminder = "Type show NAME, note NAME GENES, buy NAME, hint, choose NUMBER or help."
 
 pub const help = """
   ledger            show the pedigree

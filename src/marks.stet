@@ -25,6 +25,15 @@ pub fn write(fact: Fact) -> Text {
   }
 }
 
+// Like `write`, for a reader who hasn't learned the shorthand.
+pub fn describe(fact: Fact) -> Text {
+  match shortest_form(fact) {
+    :carries(gene) => "carries {gene.letter}"
+    :lacks(gene) => "lacks {gene.letter}"
+    :listed => write(fact)
+  }
+}
+
 // Returns the words that follow "Anna must".
 pub fn phrase(fact: Fact) -> Text {
   match shortest_form(fact) {

@@ -16,7 +16,7 @@ pub type Session {
   game: Game,
   support: ColorSupport,
   notebook: Notebook = Notebook(),
-  hints_taken: Int = 0,
+  advice: Set<Text> = Set(),  // The hints so far. Hearing one again doesn't count.
   pub readonly is_over: Bool = false,
 }
 
@@ -52,11 +52,14 @@ fn Session.obey(edit self, command: Command) -> Text {
       "{@game.ledger.name(plant)}: no marks"
     }
     :check => @check()
-    :hint => pages.wrap(@hint())
+    :hint => {
+      hint = @hint()
+      @advise(pages.wrap(hint))
+    }
     :buy(plant) => @buy(plant)
     :choose(bulb) => {
       @is_over = true
-      ending.tell(@game, bulb, @hints_taken, @support)
+      ending.tell(@game, bulb, @advice.size, @support)
     }
     :quit => {
       @is_over = true
@@ -78,14 +81,17 @@ fn Session.status(self) -> Text {
   "Prized: {@game.puzzle.prize}. Purse: {@game.purse()} guilders. {offer}"
 }
 
+fn Session.advise(edit self, take text: Text) -> Text {
+  @advice.add(text)
+  text
+}
+
 fn Session.check(edit self) -> Text {
   if @notebook.is_empty() { return "You haven't penciled anything in yet." }
-  @hints_taken += 1
-  pages.review(@game.ledger, @notebook)
+  @advise(pages.review(@game.ledger, @notebook))
 }
 
 fn Session.hint(edit self) -> Text {
-  @hints_taken += 1
   match hints.next(@game, @notebook) {
     :step(step) => @teach(step)
     :record(plant) =>

@@ -109,6 +109,10 @@ test "a hint skips what the player has worked out, and corrects what they got wr
   expect said(["buy b", "note c ry", "hint"]).ends_with("over your RY, which wasn't certain.)")
 }
 
+test "a hint that is only repeated counts once" {
+  expect said(["hint", "hint", "buy b", "hint", "choose 1"]).contains("You took 2 hints")
+}
+
 // Does as the hints say, and returns the ending.
 fn follow_hints(edit session: Session) -> Text {
   for _ in 0..100 {
