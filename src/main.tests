@@ -1,0 +1,44 @@
+// These tests run the real main on a simulated machine.
+import server/scenarios { becomes_true, run_command, start_command }
+
+fn with_game(scene: fn()) { scenarios.run(main, autostart: false, scene) }
+
+test "a game ends at a choice, at quit or with its input" with scenarios {
+  with_game(() => {
+    chosen = run_command("--seed 1", input: "\nchoose 1\r\nhelp\n")
+    expect chosen.exit_code == 0 and chosen.stdout.contains("the whole bed blooms")
+    expect not chosen.stdout.contains("show the pedigree")
+
+    left = run_command("--seed 1", input: "quit\nchoose 1\n")
+    expect left.exit_code == 0 and left.stdout.ends_with("without a bulb.\n\n")
+
+    ended = run_command("--seed 1")
+    expect ended.exit_code == 0 and ended.stdout.ends_with("or help.\n\n")
+  })
+}
+
+test "the title's options play a random puzzle again" with scenarios {
+  with_game(() => {
+    first = run_command("--level journeyman")
+    options = first.stdout.lines()[0].cut('(').1 else panic("no options in the title")
+    expect run_command(options.trim_suffix(")")) == first
+  })
+}
+
+test "a wrong option is refused" with scenarios {
+  with_game(() => {
+    expect run_command("--level wizard").exit_code == 2
+    expect run_command("--seed tulip").exit_code == 2
+  })
+}
+
+test "on a terminal, each line is answered as it's typed" with scenarios {
+  with_game(() => {
+    game = start_command("--seed 1", has_terminal: true)
+    expect becomes_true(1s, () => game.terminal_output().contains("PENCIL"))
+    game.type_text("note anna rb\n")
+    expect becomes_true(1s, () => game.terminal_output().contains("Anna: RB"))
+    game.type_text("quit\n")
+    expect game.wait_for_exit(1s) == 0
+  })
+}
