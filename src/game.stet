@@ -20,9 +20,15 @@ pub type Game { pub readonly puzzle: Puzzle, pub readonly ledger: Ledger }
   }
   // No record that the player holds lies, so whatever they force is true of the real plants.
   claim @ledger.allows(@puzzle.bed)
+  // Buying them all gives the very ledger that guarantees exactly one bulb.
+  claim if records_for_sale(@ledger) == 0 { @ledger == @puzzle.complete }
   claim records_for_sale(@ledger) <= records_for_sale(@puzzle.opening)
 
-pub fn Game.new(take puzzle: Puzzle) -> Game { Game { ledger: puzzle.opening, puzzle } }
+pub fn Game.new(take puzzle: Puzzle) -> Game {
+  claim result.ledger == result.puzzle.opening
+
+  Game { ledger: puzzle.opening, puzzle }
+}
 
 fn records_for_sale(ledger: Ledger) -> Int {
   ledger.entries.count(entry => entry.bloom == :withheld)
