@@ -11,3 +11,15 @@
 4. A hint never presents something merely likely as certain. What it says of a plant's genes follows from the records that I hold.
 5. I can always afford every record and a bulb, and I never pay twice for a record, or pay for one that I don't get.
 6. I'm never told that my pencil mark or my choice was a guess when my records prove it.
+
+## Other rules
+- A record is the color of one plant that has bloomed. Some are for sale, and some are lost for good. Parents are always known.
+- Every puzzle needs at least one record bought, and can be solved by looking at a child and its two parents at a time. White is never the prize.
+- Above apprentice, the proof has a step from a child up to its parent, and another bulb's parents have the same colors as the answer's.
+- Records cost 20, 40, 60 guilders and so on, and any bulb costs 200. A prized tulip sells for 1,000 if the records held prove it, and for 500 if they don't, even if it was found by ruling out the other bulbs. Any other sells for 1.
+- Hints and `check` cost no money, but the ending counts them. A repeat of the same advice counts once.
+- A hint pencils in its conclusion. It skips steps that the player has marked, and says so if it overwrites a mark that wasn't certain.
+- A hint that recommends a record uses the hidden answer, but doesn't say what the record holds.
+- A new mark replaces the plant's last one for the same pair. Several in one command all apply, so `R B` is `RB`.
+- The ending shows every record that was for sale, the proof, and a smallest set of records for such a proof.
+- One run is one puzzle, and nothing is saved. The end of input leaves the game, with exit code 0.
