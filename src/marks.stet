@@ -6,6 +6,14 @@ import ./ledger { Fact }
 fn pairs_with(gene: Gene) -> List<Pair> { gene.trait.pairs().filter(pair => pair.has(gene)) }
 fn pairs_without(gene: Gene) -> List<Pair> { gene.trait.pairs().filter(pair => not pair.has(gene)) }
 
+spec fn must_carry(fact: Fact, gene: Gene) -> Bool {
+  every pair in fact.pairs { pair.has(gene) }
+}
+
+spec fn must_lack(fact: Fact, gene: Gene) -> Bool {
+  every pair in fact.pairs { not pair.has(gene) }
+}
+
 type Form = carries(Gene) | lacks(Gene) | listed
 
 fn shortest_form(fact: Fact) -> Form {
@@ -18,6 +26,14 @@ fn shortest_form(fact: Fact) -> Form {
 }
 
 pub fn write(fact: Fact) -> Text {
+  claim every gene: Gene {
+    if result == "{gene.letter}?" { must_carry(fact, gene) }
+  }
+
+  claim every gene: Gene {
+    if result == "-{gene.letter}" { must_lack(fact, gene) }
+  }
+
   match shortest_form(fact) {
     :carries(gene) => "{gene.letter}?"
     :lacks(gene) => "-{gene.letter}"
@@ -27,6 +43,14 @@ pub fn write(fact: Fact) -> Text {
 
 // Like `write`, for a reader who hasn't learned the shorthand.
 pub fn describe(fact: Fact) -> Text {
+  claim every gene: Gene {
+    if result == "carries {gene.letter}" { must_carry(fact, gene) }
+  }
+
+  claim every gene: Gene {
+    if result == "lacks {gene.letter}" { must_lack(fact, gene) }
+  }
+
   match shortest_form(fact) {
     :carries(gene) => "carries {gene.letter}"
     :lacks(gene) => "lacks {gene.letter}"
@@ -36,6 +60,14 @@ pub fn describe(fact: Fact) -> Text {
 
 // Returns the words that follow "Anna must".
 pub fn phrase(fact: Fact) -> Text {
+  claim every gene: Gene {
+    if result == "carry {gene.letter}" { must_carry(fact, gene) }
+  }
+
+  claim every gene: Gene {
+    if result == "lack {gene.letter}" { must_lack(fact, gene) }
+  }
+
   match shortest_form(fact) {
     :carries(gene) => "carry {gene.letter}"
     :lacks(gene) => "lack {gene.letter}"

@@ -1,4 +1,5 @@
 import ./genes { Trait }
+import ./model
 
 fn pairs_of(word: Str) -> List<Pair>? { parse(word, 0)?.pairs }
 
@@ -11,20 +12,13 @@ test "each form of mark" {
   expect pairs_of(each("", "/", "RR/", "RD", "RR/DD", "RBY", "X", "-", "??", "é")) is none
 }
 
-// Reads a phrase such as "carry R" or "be RR or RY" as the player would.
-fn phrase_admits(words: Str, letters: Str) -> Bool {
-  match words.words().list() {
-    ["carry", gene] => letters.contains(gene)
-    ["lack", gene] => not letters.contains(gene)
-    else => words.words().has(letters)
-  }
-}
-
 test "every set of pairs is written and worded exactly" {
   trait = each(Trait.all)
   pairs = trait.pairs().filter(_ => each(true, false))
   if pairs.is_empty() { return }
   fact = Fact { plant: 0, trait, pairs }
   expect parse(write(fact), 0) == fact
-  expect trait.pairs().filter(pair => phrase_admits(phrase(fact), pair.letters())) == fact.pairs
+  for words in [write(fact), describe(fact), phrase(fact)] {
+    expect model.pairs_meant(words) == pairs.map(pair => pair.letters())
+  }
 }

@@ -23,6 +23,22 @@ pub fn is_child(child: Str, mother: Str, father: Str) -> Bool {
 pub const hue_pairs: List<Text> = ["RR", "RB", "RY", "BB", "BY", "YY"]
 pub const dye_pairs: List<Text> = ["DD", "DW", "WW"]
 
+// Returns all the pairs for the trait that these letters belong to.
+pub fn pairs_like(letters: Str) -> List<Text> {
+  if letters[0] is 'D' | 'W' { dye_pairs } else { hue_pairs }
+}
+
+// Reads words such as "carries R", "lack Y", "be RR or RY", "RR/RY" or "-Y" as the player would.
+pub fn pairs_meant(words: Str) -> List<Text> {
+  match words.replace("/", " or ").words().list() {
+    ["carry" | "carries", gene] => pairs_like(gene).filter(pair => pair.contains(gene))
+    ["lack" | "lacks", gene] => pairs_like(gene).filter(pair => not pair.contains(gene))
+    [mark] if mark.ends_with("?") => pairs_meant("carries {mark.trim_suffix("?")}")
+    [mark] if mark.starts_with("-") => pairs_meant("lacks {mark.trim_prefix("-")}")
+    else => words.trim_prefix("be ").replace("/", " or ").split_text(" or ").map(pair => copy pair)
+  }
+}
+
 fn could_bloom(pair: Str, color: Str) -> Bool {
   if hue_pairs.has(pair) {
     dye_pairs.any(dye => color_of(pair, dye) == color)
