@@ -1,4 +1,6 @@
+import ./dealer { Level }
 import ./ledger { facts_for_color }
+import ./reader
 import ./samples { cross, founder, purple_family }
 
 fn words(ledger: Ledger, goals: [Fact]) -> List<Text> {
@@ -38,4 +40,18 @@ test "a step from a child names the mate only if that matters" {
     "Dirk (pale red, RR/RY) took one hue gene from Anna (white, carries Y), and the other from "
       + "Bram (deep yellow, YY). So Anna must be RY.",
   ]
+}
+
+test "in dealt puzzles, every step that could be taken reads as a sound argument" {
+  puzzle = dealer.deal(each(Level.all), each(0..4))
+  for ledger in [puzzle.opening, puzzle.complete] {
+    for trait in Trait.all {
+      var sheet = Sheet(ledger, trait), ahead = Sheet(ledger, trait)
+      for inference in ahead.infer_all(ledger) {
+        step = sheet.infer(ledger, inference) else panic("the inference was useful")
+        expect reader.read_explanation(ledger, explain(ledger, step))
+          == (step.after.plant, step.after.pairs.map(pair => pair.letters()))
+      }
+    }
+  }
 }
