@@ -2,6 +2,7 @@
 // is checked against that account, so none can lie, or show a record that wasn't paid for.
 import random { Rng }
 import ./dealer { Level }
+import ./deduction
 import ./garden { pick }
 import ./ledger { Ledger }
 import ./model
@@ -17,6 +18,7 @@ type Player {
   purse: Int,
   fee: Int = 20,
   marks: Map<(Size, Text), List<Text>> = Map(),  // By plant, and then by "hue" or "dye".
+  advice: Set<Text> = Set(),
 }
 
 fn Player.new(take puzzle: Puzzle) -> Player {
@@ -134,6 +136,7 @@ fn Player.check(edit self) {
     return
   }
 
+  @advice.add(reply)
   var reviewed = Set<(Size, Text)>()
   for line in reply.lines() {
     (subject, comment) = around(line, ": ")
@@ -164,6 +167,7 @@ fn is_open(held: Ledger, plant: Size, pair: Str) -> Bool {
 
 fn Player.hint(edit self) {
   reply = on_one_line(@ask("hint"))
+  @advice.add(reply)
   if reply.strip_prefix("The clerk whispers that ") is some(rest) {
     plant = plant_named(@held, rest.trim_suffix("'s record is worth its fee."))
     expect @held.entries[plant].bloom == :withheld
@@ -188,6 +192,111 @@ fn Player.learn(edit self, plant: Size, take pairs: List<Text>, aside: Str) {
   }
 
   @marks[key(plant, pairs)] = pairs
+}
+
+// The game that ends is a copy, so the caller can play on.
+fn Player.choose(take self, bulb: Size) {
+  [payment, bed, judgment, solution, accounts] = @ask("choose {@held.name(bulb)}")
+      .split_text("\n\n")
+      .map(part => copy part)
+    else panic("an ending has five parts")
+  expect payment.starts_with("You pay 200 guilders for {@held.name(bulb)}.") and @session.is_over
+  @read_bed(bed, bulb)
+  price = @read_judgment(on_one_line(judgment), bulb)
+  @read_solution(solution)
+  @read_accounts(on_one_line(accounts), price)
+}
+
+fn Player.read_bed(self, picture: Str, chosen: Size) {
+  rows = picture.lines()
+  for position, bulb in @held.bulbs() {
+    plot = rows.map(row => copy row.pad_end(80)[position * 14..(position + 1) * 14].trim())
+    color = @real_color(bulb)
+    fill = if color == "white" { " " } else if color.starts_with("pale") { ":" } else { "#" }
+    label = if bulb == chosen { "> {@held.name(bulb)} <" } else { @held.name(bulb) }
+    expect (plot[1], plot[6], plot[7]) == ("|{fill.repeat(4)}|", label, color)
+  }
+}
+
+// Returns what the tulip should sell for.
+fn Player.read_judgment(self, words: Str, bulb: Size) -> Int {
+  (color, prize) = (@real_color(bulb), @real_color(@puzzle.answer))
+  if color != prize {
+    expect words.starts_with("Yours is {color}, not {prize}.")
+    return 1
+  }
+
+  hues = model.hue_pairs.filter(pair => is_open(@held, bulb, pair))
+  dyes = model.dye_pairs.filter(pair => is_open(@held, bulb, pair))
+  others =
+    hues.flat_map(hue => dyes.map(dye => model.color_of(hue, dye))).filter(other => other != prize)
+  if others.is_empty() {
+    expect words == "Yours is {color}, as your records proved that it had to be. Well reasoned!"
+    return 1000
+  }
+
+  start = if bulb == @puzzle.answer {
+    "Yours is {color}! It was the certain bulb, though by the records that you held, it could still"
+  } else {
+    "Yours is {color}, but that was luck: it could"
+  }
+
+  expect others.any(other => words == "{start} have been {other}.")
+  500
+}
+
+// Returns the opening ledger with these records, as the real plants give them.
+fn Player.ledger_with(self, records: [Size]) -> Ledger {
+  var ledger = copy @puzzle.opening
+  for plant in records { ledger.mark(plant, :seen(@puzzle.bed[plant].color())) }
+  ledger
+}
+
+fn Player.read_solution(self, text: Str) {
+  parts = text.split_text("\n  * ").map(part => on_one_line(part))
+  for_sale = @puzzle.opening.plants_marked(:withheld)
+  records = for_sale.map(plant => "{@held.name(plant)} {@real_color(plant)}").join(", ")
+  expect parts[0]
+    == "The clerk's records read: {records}. With them, {@held.name(@puzzle.answer)} was certain:"
+
+  var proved = Map<(Size, Text), List<Text>>()
+  for step in parts[1..] {
+    (plant, pairs) = reader.read_explanation(@ledger_with(for_sale), step)
+    proved[key(plant, pairs)] = pairs
+  }
+
+  // The steps go all the way, and leave the bulb no color but the prized one.
+  for hue in proved.get((@puzzle.answer, "hue")) else model.hue_pairs {
+    for dye in proved.get((@puzzle.answer, "dye")) else model.dye_pairs {
+      expect model.color_of(hue, dye) == @real_color(@puzzle.answer)
+    }
+  }
+}
+
+fn Player.is_enough(self, records: [Size]) -> Bool {
+  deduction.proves(@ledger_with(records), @puzzle.answer, @puzzle.prize)
+}
+
+fn Player.read_accounts(self, words: Str, price: Int) {
+  for_sale = @puzzle.opening.plants_marked(:withheld)
+  bought = for_sale.count(plant => @held.entries[plant].bloom != :withheld)
+  (totals, names) = around(words.trim_suffix(")."), " (")
+  enough = names.split_text(", ").map(name => plant_named(@held, name))
+  expect totals
+    == "You sell your tulip for {price.with_noun("guilder", "guilders")}, "
+      + "and go home with {(@purse - 200 + price).with_noun("guilder", "guilders")}. "
+      + "You took {@advice.size.with_noun("hint", "hints")} "
+      + "and bought {bought.with_noun("record", "records")}. "
+      + "The proof can be made with {enough.size}"
+
+  expect enough.all(plant => for_sale.has(plant)) and @is_enough(enough)
+  expect not subsets(for_sale, enough.size - 1).any(fewer => @is_enough(fewer))
+}
+
+fn subsets(plants: [Size], size: Int) -> List<List<Size>> {
+  if size == 0 { return [[]] }
+  first = plants.first() else return []
+  subsets(plants[1..], size - 1).map(rest => rest + [first]) + subsets(plants[1..], size)
 }
 
 const scribbles: List<Text> = [
@@ -221,6 +330,7 @@ fn play(level: Level, seed: Int) {
   var player = Player(dealer.deal(level, seed)), rng = random.new(seed)
   player.read_opening()
   for _ in 0..60 { player.move(edit rng) }
+  for bulb in player.held.bulbs() { player.choose(bulb) }
 
   // Random purchases seldom get as far as the proof, so buy the rest and hear the hints out.
   for plant in player.held.plants_marked(:withheld) {
@@ -230,6 +340,7 @@ fn play(level: Level, seed: Int) {
 
   player.check()
   player.expect_ledger(player.ask("ledger"))
+  player.choose(player.puzzle.answer)
 }
 
 test "at each level, every reply is true to the records that the player holds" {
