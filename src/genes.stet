@@ -49,6 +49,12 @@ pub fn Trait.pairs(self) -> List<Pair> {
 
 // Whether one of this pair's genes can be the mother's while the other is the father's.
 pub fn Pair.can_come_from(self, mother: Pair, father: Pair) -> Bool {
+  claim result == any hers in [mother.first, mother.second] {
+    any his in [father.first, father.second] {
+      (@first, @second) == (hers, his) or (@first, @second) == (his, hers)
+    }
+  }
+
   (mother.has(@first) and father.has(@second)) or (mother.has(@second) and father.has(@first))
 }
 
@@ -62,6 +68,10 @@ pub fn Genome.pair(self, trait: Trait) -> Pair {
 }
 
 pub fn Genome.can_come_from(self, mother: Genome, father: Genome) -> Bool {
+  claim result == every trait: Trait {
+    @pair(trait).can_come_from(mother.pair(trait), father.pair(trait))
+  }
+
   @hue.can_come_from(mother.hue, father.hue) and @dye.can_come_from(mother.dye, father.dye)
 }
 
@@ -89,6 +99,22 @@ table hue_of(has_red: Bool, has_blue: Bool) -> Hue {
 fn Pair.hue(self) -> Hue { hue_of(@has(:r), @has(:b)) }
 
 pub fn Genome.color(self) -> Color {
+  // These are the rules as the player reads them. Every other claim about a color rests on them.
+  claim match result {
+    :deep(_) => @dye == :dd
+    :pale(_) => @dye == :dw
+    :white => @dye == :ww
+  }
+
+  claim if result is :deep(hue) | :pale(hue) {
+    match hue {
+      :red => @hue is :rr | :ry
+      :blue => @hue is :bb | :by
+      :purple => @hue == :rb
+      :yellow => @hue == :yy
+    }
+  }
+
   if @dye == :ww { :white } else if @dye == :dw { :pale(@hue.hue()) } else { :deep(@hue.hue()) }
 }
 
@@ -113,6 +139,11 @@ pub fn Color.pairs(self, trait: Trait) -> List<Pair> {
 // A color says something about each pair separately, so the two traits can be reasoned about apart.
 pub proof fn color_splits_by_trait(genome: Genome, color: Color) {
   claim (genome.color() == color) == (color.allows(genome.hue) and color.allows(genome.dye))
+}
+
+// Any two genes for one trait make a pair, so no possible child is left out of the reasoning.
+pub proof fn every_pair_exists(one: Gene, other: Gene) {
+  claim (Pair.from_genes(one, other) is not none) == (one.trait == other.trait)
 }
 
 // No gene comes from nowhere, neither parent is left out, and a doubled gene needs both of them.

@@ -26,6 +26,12 @@ test "a bought record goes into the ledger" {
     """
 }
 
+test "the rules come with the opening, and can be read again" {
+  expect Session(purple_puzzle()).opening().contains(pages.rules)
+  expect last_reply(["rules"]) == pages.rules
+  expect last_reply([each("help", "?")]) == commands.help
+}
+
 test "a mistake is explained, and changes nothing" {
   (line, reply) = each(
     ("dance", "That isn't a command. Type help for the list."),
