@@ -91,6 +91,11 @@ pub fn Game.verdict(self, bulb: Size) -> Verdict {
     other != @puzzle.prize and @ledger.could_bloom(bulb, other)
   }
 
+  // No set of records proves a second bulb, and the certain one is never put down to luck.
+  claim if @ledger.entries[bulb].bloom == :unflowered {
+    (result is :proved | :unproved_answer(_)) == @puzzle.complete.guarantees(bulb, @puzzle.prize)
+  }
+
   if @puzzle.bed[bulb].color() != @puzzle.prize { return :wrong }
   other = search.other_color(@ledger, bulb, @puzzle.prize) else return :proved
   if bulb == @puzzle.answer { :unproved_answer(other) } else { :lucky(other) }

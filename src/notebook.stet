@@ -1,5 +1,5 @@
 // The player's pencil marks. They may be wrong, so no deduction ever starts from one.
-import ./genes { Pair, Trait }
+import ./genes { Genome, Pair, Trait }
 import ./ledger { Fact, Ledger }
 import ./search
 
@@ -19,6 +19,17 @@ pub fn Notebook.about(self, plant: Size) -> List<Fact> {
 
 // Replaces any mark for the same plant and trait.
 pub fn Notebook.write(edit self, take fact: Fact) {
+  claim every plant: Size {
+    every trait: Trait {
+      @get(plant, trait)
+        == if plant == (old fact).plant and trait == (old fact).trait {
+          old fact
+        } else {
+          (old self).get(plant, trait)
+        }
+    }
+  }
+
   @marks.retain(mark => mark.plant != fact.plant or mark.trait != fact.trait)
   @marks.push(fact)
 }
@@ -38,6 +49,19 @@ pub fn Notebook.knows(self, ledger: Ledger, fact: Fact) -> Bool {
 // Pencils in a hint, adding it to the player's own mark if that was certain. Otherwise it replaces
 // their mark, and returns it.
 pub fn Notebook.learn(edit self, ledger: Ledger, take fact: Fact) -> Fact? {
+  // A mark is reported as overwritten exactly when the records don't prove it.
+  claim match (old self).get((old fact).plant, (old fact).trait) {
+    some(mark) => if ledger.forces(mark) { result is none } else { result == mark }
+    none => result is none
+  }
+
+  // What a hint pencils in is never a guess, even where the player's mark was.
+  claim if ledger.forces(old fact) {
+    @get((old fact).plant, (old fact).trait) is some(mark)
+      and ledger.forces(mark)
+      and mark.implies(old fact)
+  }
+
   var replaced = @get(fact.plant, fact.trait)
   if @certain_mark(ledger, fact.plant, fact.trait) is some(mark) {
     fact.narrow(mark)
@@ -55,7 +79,12 @@ pub fn standing(ledger: Ledger, mark: Fact) -> Standing {
   require mark.plant < ledger.entries.size
 
   claim (result == :certain) == ledger.forces(mark)
-  claim if result == :impossible { ledger.forces(mark.opposite()) }
+  claim (result == :impossible) == (ledger.forces(mark.opposite()) and not ledger.forces(mark))
+  claim if result is :guess(pair) {
+    not mark.pairs.has(pair) and any genome: Genome {
+      ledger.leaves_open(mark.plant, genome) and genome.pair(mark.trait) == pair
+    }
+  }
 
   exception = search.exception_to(ledger, mark) else return :certain
   if search.exception_to(ledger, mark.opposite()) is none {
