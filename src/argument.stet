@@ -43,6 +43,9 @@ fn reaches(sheet: Sheet, goals: [Fact]) -> Bool {
 }
 
 pub fn explain(ledger: Ledger, step: Step) -> Text {
+  // The words say "must", so no caller may pass a step that these records leave in doubt.
+  proved require step.is_certain(ledger)
+
   subject = introduce(ledger, step.before)
   conclusion = "must {marks.phrase(step.after)}"
   match step.reason {

@@ -19,6 +19,10 @@ pub fn next(game: Game, notebook: Notebook) -> Hint {
 
   claim if result is :bulb(bulb) { game.puzzle.bed[bulb].color() == game.puzzle.prize }
 
+  // The record that it recommends can be bought, and the bulb that it names is the answer.
+  claim if result is :record(plant) { game.ledger.entries[plant].bloom == :withheld }
+  claim if result is :bulb(bulb) { bulb == game.puzzle.answer }
+
   puzzle = game.puzzle
   needed = puzzle.records_needed(game.ledger)
   for step in steps_within_reach(game, needed) {

@@ -71,6 +71,10 @@ pub fn Puzzle.with_records(self, take ledger: Ledger, plants: [Size]) -> Ledger 
 
 // Returns a smallest set of records that `ledger` lacks, and that simple steps need for the answer.
 pub fn Puzzle.records_needed(self, ledger: Ledger) -> List<Size> {
+  claim every plant in result {
+    plant < ledger.entries.size and ledger.entries[plant].bloom == :withheld
+  }
+
   var choices: List<List<Size>> = [[]]
   for plant in ledger.plants_marked(:withheld) {
     choices.append(choices.map(chosen => chosen + [plant]))
