@@ -34,6 +34,10 @@ pub fn Notebook.write(edit self, take fact: Fact) {
   @marks.push(fact)
 }
 
+pub fn Notebook.write_all(edit self, facts: [Fact]) {
+  for fact in facts { @write(copy fact) }
+}
+
 pub fn Notebook.erase(edit self, plant: Size) { @marks.retain(mark => mark.plant != plant) }
 
 fn Notebook.certain_mark(self, ledger: Ledger, plant: Size, trait: Trait) -> Fact? {

@@ -1,4 +1,6 @@
 // One game as a conversation, in which each line from the player gets a reply.
+part secrets
+
 import colors { ColorSupport }
 import ./argument
 import ./commands { Command }
@@ -44,7 +46,7 @@ fn Session.obey(edit self, command: Command) -> Text {
     :rules => pages.rules
     :help => commands.help
     :note(plant, facts) => {
-      for fact in facts { @notebook.write(copy fact) }
+      @notebook.write_all(facts)
       "{@game.ledger.name(plant)}: {pages.pencil(@notebook, plant)}"
     }
     :erase(plant) => {
