@@ -20,6 +20,7 @@
 - Hints and `check` cost no money, but the ending counts them. A repeat of the same advice counts once.
 - A hint pencils in its conclusion. It skips steps that the player has marked, and says so if it overwrites a mark that wasn't certain.
 - A hint that recommends a record uses the hidden answer, but doesn't say what the record holds.
+- A hint names the bulb, and recommends no more records, once the records held prove it. That's so even if they only prove it by a harder argument than hints can explain.
 - A new mark replaces the plant's last one for the same pair. Several in one command all apply, so `R B` is `RB`.
-- The ending shows every record that was for sale, the proof, and a smallest set of records for such a proof.
+- The ending shows every record that was for sale, the proof, and a smallest set of records for a proof in simple steps. A harder argument may need fewer.
 - One run is one puzzle, and nothing is saved. The end of input leaves the game, with exit code 0.

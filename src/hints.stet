@@ -4,6 +4,7 @@ import ./argument
 import ./deduction { Findings, Step }
 import ./game { Game }
 import ./notebook { Notebook }
+import ./search
 
 pub type Hint = step(Step) | record(Size) | bulb(Size)
 
@@ -23,21 +24,27 @@ pub fn next(game: Game, notebook: Notebook) -> Hint {
   claim if result is :record(plant) { game.ledger.entries[plant].bloom == :withheld }
   claim if result is :bulb(bulb) { bulb == game.puzzle.answer }
 
+  // A player is never sent to pay for a record when they already hold the proof.
+  claim if result is :record(_) {
+    not game.ledger.guarantees(game.puzzle.answer, game.puzzle.prize)
+  }
+
   puzzle = game.puzzle
   needed = puzzle.records_needed(game.ledger)
   for step in steps_within_reach(game, needed) {
     if not notebook.knows(game.ledger, step.after) { return :step(step) }
   }
 
-  if deduction.proves(game.ledger, puzzle.answer, puzzle.prize) {
+  // Where relatives were crossed, the records can prove the bulb before simple steps do.
+  if search.other_color(game.ledger, puzzle.answer, puzzle.prize) is none {
     :bulb(puzzle.answer)
   } else {
     :record(needed[0])
   }
 }
 
-// Returns the part of the solution that can be followed before buying the `needed` records. The
-// bulb isn't named until they've been bought.
+// Returns the part of the solution that can be followed before buying the `needed` records. No
+// step names the bulb until they've been bought.
 fn steps_within_reach(game: Game, needed: [Size]) -> List<Step> {
   claim every step in result { step.is_certain(game.ledger) }
 

@@ -171,6 +171,7 @@ fn Player.hint(edit self) {
   if reply.strip_prefix("The clerk whispers that ") is some(rest) {
     plant = plant_named(@held, rest.trim_suffix("'s record is worth its fee."))
     expect @held.entries[plant].bloom == :withheld
+    expect search.other_color(@held, @puzzle.answer, @puzzle.prize) is not none
   } else if reply.strip_prefix("Your records prove that ") is some(rest) {
     expect rest == "{@held.name(@puzzle.answer)} will bloom {@real_color(@puzzle.answer)}."
     expect search.other_color(@held, @puzzle.answer, @puzzle.prize) is none
