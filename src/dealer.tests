@@ -35,3 +35,25 @@ test "above apprentice, another bulb's parents look just like the answer's" {
   winner = dealt.opening.entries[dealt.answer].parents else panic("a bulb has parents")
   expect crosses.count(cross => look_alike(dealt.bed, cross, winner)) >= 2
 }
+
+test "the prize isn't white, and its proof is as long and as hard as the level says" {
+  level = each(Level.all)
+  dealt = deal(level, each(40..44))
+  steps = dealt.solution(dealt.complete)
+  expect dealt.prize != :white and steps.size >= level.steps
+  expect level == :apprentice or steps.any(step => step.reason is :child(_, _))
+}
+
+test "by the model, every plant and bulb has a gene of each pair from each of two parents" {
+  dealt = deal(each(Level.all), each(40..44))
+  for plant, entry in dealt.opening.entries {
+    expect (entry.parents is none) == (plant < 4)
+    parents = entry.parents else continue
+    expect parents.mother != parents.father
+    family = [plant, parents.mother, parents.father].map(member => dealt.bed[member])
+    for trait in genes.Trait.all {
+      pairs = family.map(genome => genome.pair(trait).letters())
+      expect model.is_child(pairs[0], pairs[1], pairs[2])
+    }
+  }
+}

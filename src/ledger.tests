@@ -17,3 +17,7 @@ test "plants have names, and bulbs have numbers" {
   expect ledger.name(3) == "Dirk"
   expect ledger.bulbs().map(bulb => ledger.name(bulb)) == ["bulb 1", "bulb 2"]
 }
+
+test "no two names have the same initial, or a purchase could go to the wrong plant" {
+  expect Set.of(names.map(name => name.lower_ascii()[0])).size == names.size
+}

@@ -42,3 +42,16 @@ test "on a terminal, each line is answered as it's typed" with scenarios {
     expect game.wait_for_exit(1s) == 0
   })
 }
+
+test "the program prints the session's replies for the chosen level and seed" with scenarios {
+  lines: List<Text> = ["hint", "buy anna", "buy bram", "dance", "ledger", "choose 2"]
+  var session = Session(dealer.deal(:journeyman, 3))
+  var expected = "BEFORE THE BULB BLOOMS  (--level journeyman --seed 3)\n\n{session.opening()}\n\n"
+  for line in lines {
+    expected.add("\n{session.reply(line) else panic("no reply")}\n\n")
+  }
+
+  with_game(() => {
+    expect run_command("--level journeyman --seed 3", input: lines.join("\n")).stdout == expected
+  })
+}
