@@ -18,14 +18,8 @@ pub proof fn opening_keeps_secrets(one: Session, other: Session) {
   claim one.opening() == other.opening()
 }
 
-// Both games give the same reply, and go on looking alike.
-fn reply_alike(edit one: Session, edit other: Session, line: Str) -> ProofOnly<Bool> {
-  ones = one.reply(line)
-  others = other.reply(line)
-  proof_only(ones == others and one.looks_like(other))
-}
-
-// This covers mistakes too, and any command that's added later.
+// Both games give the same reply, and go on looking alike. This covers mistakes too, and any
+// command that's added later.
 pub fn reply_keeps_secrets(edit one: Session, edit other: Session, line: Str) -> ProofOnly<Bool> {
   proved require one.looks_like(other)
 
@@ -33,7 +27,9 @@ pub fn reply_keeps_secrets(edit one: Session, edit other: Session, line: Str) ->
 
   command = commands.parse(line, one.game.ledger) catch _ { none }
   if command is some(:buy(_) | :hint | :choose(_)) { return proof_only(true) }
-  reply_alike(edit one, edit other, line)
+  ones = one.reply(line)
+  others = other.reply(line)
+  proof_only(ones == others and one.looks_like(other))
 }
 
 // A purchase shows the one record that's paid for, and a refusal shows nothing.
@@ -63,5 +59,9 @@ pub fn hint_keeps_secrets(edit one: Session, edit other: Session, line: Str) -> 
   command = commands.parse(line, one.game.ledger) catch _ { none }
   is_same = hints.next(one.game, one.notebook) == hints.next(other.game, other.notebook)
   if command is not some(:hint) or not is_same { return proof_only(true) }
-  reply_alike(edit one, edit other, line)
+  ones = one.reply(line)
+  others = other.reply(line)
+  // This step keeps the search short.
+  prove one.looks_like(other)
+  proof_only(ones == others and one.looks_like(other))
 }
