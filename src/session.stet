@@ -106,6 +106,9 @@ fn Session.hint(edit self) -> Text {
 fn Session.teach(edit self, step: Step) -> Text {
   proved require step.is_certain(@game.ledger)
 
+  claim @notebook.get(step.after.plant, step.after.trait) is some(mark)
+    and @game.ledger.forces(mark)
+
   replaced = @notebook.learn(@game.ledger, step.after)
   aside = replaced.map(mark => " over your {marks.write(mark)}, which wasn't certain") else ""
   "{argument.explain(@game.ledger, step)}\n(Penciled in{aside}.)"
