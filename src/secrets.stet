@@ -61,6 +61,7 @@ pub fn hint_keeps_secrets(edit one: Session, edit other: Session, line: Str) -> 
   if command is not some(:hint) or not is_same { return proof_only(true) }
   ones = one.reply(line)
   others = other.reply(line)
+
   // This step keeps the search short.
   prove one.looks_like(other)
   proof_only(ones == others and one.looks_like(other))
