@@ -2,7 +2,6 @@
 // is checked against that account, so none can lie, or show a record that wasn't paid for.
 import random { Rng }
 import ./dealer { Level }
-import ./deduction
 import ./garden { pick }
 import ./ledger { Ledger }
 import ./model
@@ -175,6 +174,7 @@ fn Player.hint(edit self) {
   } else if reply.strip_prefix("Your records prove that ") is some(rest) {
     expect rest == "{@held.name(@puzzle.answer)} will bloom {@real_color(@puzzle.answer)}."
     expect search.other_color(@held, @puzzle.answer, @puzzle.prize) is none
+    @expect_answer_shown(@marks)
   } else {
     (explanation, aside) = around(reply, " (Penciled in")
     (plant, pairs) = reader.read_explanation(@held, explanation)
@@ -266,7 +266,11 @@ fn Player.read_solution(self, text: Str) {
     proved[key(plant, pairs)] = pairs
   }
 
-  // The steps go all the way, and leave the bulb no color but the prized one.
+  @expect_answer_shown(proved)
+}
+
+// The steps go all the way, and leave the bulb no color but the prized one.
+fn Player.expect_answer_shown(self, proved: Map<(Size, Text), List<Text>>) {
   for hue in proved.get((@puzzle.answer, "hue")) else model.hue_pairs {
     for dye in proved.get((@puzzle.answer, "dye")) else model.dye_pairs {
       expect model.color_of(hue, dye) == @real_color(@puzzle.answer)
@@ -275,7 +279,7 @@ fn Player.read_solution(self, text: Str) {
 }
 
 fn Player.is_enough(self, records: [Size]) -> Bool {
-  deduction.proves(@ledger_with(records), @puzzle.answer, @puzzle.prize)
+  search.other_color(@ledger_with(records), @puzzle.answer, @puzzle.prize) is none
 }
 
 fn Player.read_accounts(self, words: Str, price: Int) {
@@ -349,3 +353,21 @@ test "at each level, every reply is true to the records that the player holds" {
 }
 
 test "and so it is for any seed" (seed: Int) { play(:apprentice, seed) }
+
+// These seeds first come upon a garden in which some records prove the bulb by a hard argument.
+test "whichever records prove the bulb, hints explain why, and the ending's count is the least" {
+  (level, seed) = each((Level.journeyman, 232), (Level.master, 47))
+  start = Player(dealer.deal(level, seed))
+  for_sale = start.held.plants_marked(:withheld)
+  for count in 1..=for_sale.size {
+    for records in subsets(for_sale, count) {
+      has_spare = subsets(records, count - 1).any(fewer => start.is_enough(fewer))
+      if has_spare or not start.is_enough(records) { continue }
+      var player = copy start
+      for plant in records { player.buy(plant) }
+      for _ in 0..25 { player.hint() }
+      expect player.ask("hint").starts_with("Your records prove")
+      player.choose(player.puzzle.answer)
+    }
+  }
+}
