@@ -24,6 +24,9 @@ pub fn next(game: Game, notebook: Notebook) -> Hint {
   claim if result is :record(plant) { game.ledger.entries[plant].bloom == :withheld }
   claim if result is :bulb(bulb) { bulb == game.puzzle.answer }
 
+  // It never names a bulb that simple steps can't explain.
+  claim if result is :bulb(bulb) { deduction.proves(game.ledger, bulb, game.puzzle.prize) }
+
   // A player is never sent to pay for a record when they already hold the proof.
   claim if result is :record(_) {
     not game.ledger.guarantees(game.puzzle.answer, game.puzzle.prize)

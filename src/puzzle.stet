@@ -23,6 +23,21 @@ pub type Puzzle {
   }
   // Whoever finds that bulb isn't let down when it blooms.
   claim @bed[@answer].color() == @prize
+  // Whichever records are bought, if they prove the answer at all, hints can explain how.
+  claim every held: Ledger {
+    if is_between(@opening, held, @complete) and held.guarantees(@answer, @prize) {
+      deduction.proves(held, @answer, @prize)
+    }
+  }
+
+// `held` is `opening` with some of the records that `complete` adds.
+spec fn is_between(opening: Ledger, held: Ledger, complete: Ledger) -> Bool {
+  held.entries.size == opening.entries.size
+    and held.entries.size == complete.entries.size
+    and every plant, entry in held.entries {
+      entry == opening.entries[plant] or entry == complete.entries[plant]
+    }
+}
 
 spec fn is_completed(opening: Ledger, complete: Ledger, bed: [Genome]) -> Bool {
   opening.entries.size == bed.size
