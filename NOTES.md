@@ -3,7 +3,6 @@
 ## Open questions
 - Does "all obtainable records" mean that the player can afford them all? Taken as yes: the purse covers every record and a bulb, and the challenge is to spend little.
 - May a bulb that wasn't guaranteed bloom in the prized color anyway? Taken as yes: the bed isn't rigged, and the ending calls it luck.
-- May fewer records prove the answer than the hints' simple steps need? Taken as yes: it happens in about 7 master puzzles in 100, and they're still dealt. Whoever finds the harder argument is paid in full.
 
 ## Rules that must always hold
 1. Every plant has exactly one gene of each pair from each parent.
@@ -16,13 +15,13 @@
 
 ## Other rules
 - A record is the color of one plant that has bloomed. Some are for sale, and some are lost for good. Parents are always known.
-- Every puzzle needs at least one record bought, and can be solved by looking at a child and its two parents at a time. White is never the prize.
+- Every puzzle needs at least one record bought, and any records that prove the bulb do so by looking at a child and its two parents at a time. White is never the prize.
 - Above apprentice, the proof has a step from a child up to its parent, and another bulb's parents have the same colors as the answer's.
 - Records cost 20, 40, 60 guilders and so on, and any bulb costs 200. A prized tulip sells for 1,000 if the records held prove it, and for 500 if they don't, even if it was found by ruling out the other bulbs. Any other sells for 1.
 - Hints and `check` cost no money, but the ending counts them. A repeat of the same advice counts once.
 - A hint pencils in its conclusion. It skips steps that the player has marked, and says so if it overwrites a mark that wasn't certain.
 - The hidden answer and the unpaid records decide which step or record a hint picks, but it doesn't say what those records hold.
-- A hint names the bulb, and recommends no more records, once the records held prove it. That's so even if they only prove it by a harder argument than hints can explain.
+- A hint names the bulb, and recommends no more records, once the records held prove it. It first explains each step that the player hasn't marked.
 - A new mark replaces the plant's last one for the same pair. Several in one command all apply, so `R B` is `RB`.
-- The ending shows every record that was for sale, the proof, and a smallest set of records for a proof in simple steps. A harder argument may need fewer.
+- The ending shows every record that was for sale, the proof, and a smallest set of records that proves the bulb.
 - One run is one puzzle, and nothing is saved. The end of input leaves the game, with exit code 0.

@@ -4,7 +4,6 @@ import ./argument
 import ./deduction { Findings, Step }
 import ./game { Game }
 import ./notebook { Notebook }
-import ./search
 
 pub type Hint = step(Step) | record(Size) | bulb(Size)
 
@@ -38,8 +37,7 @@ pub fn next(game: Game, notebook: Notebook) -> Hint {
     if not notebook.knows(game.ledger, step.after) { return :step(step) }
   }
 
-  // Where relatives were crossed, the records can prove the bulb before simple steps do.
-  if search.other_color(game.ledger, puzzle.answer, puzzle.prize) is none {
+  if deduction.proves(game.ledger, puzzle.answer, puzzle.prize) {
     :bulb(puzzle.answer)
   } else {
     :record(needed[0])

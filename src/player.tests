@@ -356,7 +356,8 @@ test "and so it is for any seed" (seed: Int) { play(:apprentice, seed) }
 
 // These seeds first come upon a garden in which some records prove the bulb by a hard argument.
 test "whichever records prove the bulb, hints explain why, and the ending's count is the least" {
-  (level, seed) = each((Level.journeyman, 232), (Level.master, 47))
+  set_time_limit(120s)
+  (level, seed) = each((Level.journeyman, 232), (Level.master, 27), (Level.master, 47))
   start = Player(dealer.deal(level, seed))
   for_sale = start.held.plants_marked(:withheld)
   for count in 1..=for_sale.size {

@@ -65,7 +65,38 @@ fn with_all_records(opening: Ledger, bed: [Genome]) -> Ledger {
   complete
 }
 
-// Returns none unless the puzzle is fair, can be solved in simple steps, and needs a record bought.
+// Where relatives were crossed, records can prove a color by an argument that simple steps miss.
+// This looks for that in `start` with each choice of the records that `complete` has for the first
+// `count` plants.
+fn has_hard_proof(start: Ledger, complete: Ledger, count: Size, bulb: Size, color: Color) -> Bool {
+  require count <= start.entries.size and bulb < start.entries.size
+  require start.entries.size == complete.entries.size
+
+  claim every held: Ledger {
+    if not result
+        and is_between(start, held, complete)
+        and (every plant in count..held.entries.size {
+          held.entries[plant] == start.entries[plant]
+        })
+        and held.guarantees(bulb, color) {
+      deduction.proves(held, bulb, color)
+    }
+  }
+
+  if count == 0 {
+    return not deduction.proves(start, bulb, color)
+      and search.other_color(start, bulb, color) is none
+  }
+
+  plant = count - 1
+  if has_hard_proof(start, complete, plant, bulb, color) { return true }
+  if start.entries[plant] == complete.entries[plant] { return false }
+  var bought = copy start
+  bought.entries[plant] = complete.entries[plant]
+  has_hard_proof(bought, complete, plant, bulb, color)
+}
+
+// Returns none unless the puzzle is fair, needs a record bought, and never needs a hard argument.
 pub fn Puzzle.checked(take opening: Ledger, take bed: List<Genome>, prize: Color) -> Puzzle? {
   if not opening.agrees_with(bed) { return none }
   complete = with_all_records(opening, bed)
@@ -76,6 +107,7 @@ pub fn Puzzle.checked(take opening: Ledger, take bed: List<Genome>, prize: Color
   }
 
   if search.other_color(opening, answer, prize) is none { return none }
+  if has_hard_proof(opening, complete, bed.size, answer, prize) { return none }
   Puzzle { opening, complete, bed, prize, answer }
 }
 
@@ -84,7 +116,7 @@ pub fn Puzzle.with_records(self, take ledger: Ledger, plants: [Size]) -> Ledger 
   ledger
 }
 
-// Returns a smallest set of records that `ledger` lacks, and that simple steps need for the answer.
+// Returns a smallest set of records that `ledger` lacks, and that would prove the answer.
 pub fn Puzzle.records_needed(self, ledger: Ledger) -> List<Size> {
   claim every plant in result {
     plant < ledger.entries.size and ledger.entries[plant].bloom == :withheld

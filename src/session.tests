@@ -141,17 +141,6 @@ test "hints lead to a proved bulb, through just the records that are needed" {
   expect session.game.records_bought() == puzzle.records_needed(puzzle.opening).size
 }
 
-test "no hint asks for another record once those held prove the bulb, even by a hard argument" {
-  puzzle = dealer.deal(:master, 27)
-  var session = Session(puzzle)
-  for line in ["buy Elsje", "buy Roos"] { _ = session.reply(line) }
-  expect not deduction.proves(session.game.ledger, puzzle.answer, puzzle.prize)
-  expect session.game.verdict(puzzle.answer) == :proved
-
-  expect follow_hints(edit session).contains("as your records proved")
-  expect session.game.records_bought() == 2
-}
-
 type Verb = note | erase | buy | check | hint | ledger
 type Subject = a | b | c | d | e | f | g | h | i
 type Scribble = rr | rb | by | yy | r | y | dd | w
