@@ -38,6 +38,9 @@ test "a mistake is explained, and changes nothing" {
     ("buy", "Name one plant, as in: buy Anna"),
     ("buy bram dirk", "Name one plant, as in: buy Anna"),
     ("buy zeger", "The ledger has no such plant."),
+    ("buy bulb b", "Name one plant, as in: buy Anna"),
+    ("note bulb d w", "The ledger has no such plant."),
+    ("bulb", "That isn't a command. Type help for the list."),
     ("buy anna", "You already know that Anna bloomed deep purple."),
     ("buy bulb 1", "Nobody has seen bulb 1 in flower. To stake all on it, type: choose bulb 1"),
     ("choose anna", "Choose a bulb by its number, from 1 to 2."),
