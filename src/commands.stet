@@ -38,9 +38,16 @@ pub const help = """
 // Returns none for a blank line.
 pub fn parse(line: Str, ledger: Ledger) -> Command? {
   lowered = line.lower_ascii()
-  words = lowered.words().filter(word => word != "bulb")
+  words = lowered.words().list()
   verb = try words.first()
-  rest = words[1..]
+
+  // "bulb 2" is one name, for which "2" is short.
+  rest = if words is [_, "bulb", number, ..] and number.to_int() is not none {
+    words[2..]
+  } else {
+    words[1..]
+  }
+
   match verb {
     "ledger" | "l" => alone(:ledger, verb, rest)
     "rules" => alone(:rules, verb, rest)
