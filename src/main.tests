@@ -55,3 +55,37 @@ test "the program prints the session's replies for the chosen level and seed" wi
     expect run_command("--level journeyman --seed 3", input: lines.join("\n")).stdout == expected
   })
 }
+
+// Returns the text without its tints, and then just the words that had none.
+fn read_tints(screen: Str) -> (Text, Text) {
+  var whole = "", untinted = ""
+  for piece in screen.split_text("\u{1b}[0m") {
+    (before, tinted) = piece.cut_text("\u{1b}[")
+    whole.add("{before}{tinted?.cut('m').1 else ""}")
+    untinted.add("{before} * ")
+  }
+
+  (whole, untinted.words().list().join(" "))
+}
+
+test "a terminal shows each color's name in that color, unless NO_COLOR is set" with scenarios {
+  no_color = each("", "1")
+  scenarios.run(main, autostart: false, settings: ["TERM=xterm", "NO_COLOR={no_color}"], () => {
+    moves = "hint\nhint\nshow 1\nchoose 1\n"
+    for seed in 0..8 {
+      piped = run_command("--seed {seed}", input: moves).stdout
+      game = start_command("--seed {seed}", piped_input: moves.bytes, has_terminal: true)
+      expect game.wait_for_exit(1s) == 0
+      screen = game.terminal_output().replace("\r\n", "\n")
+      (whole, untinted) = read_tints(screen)
+      expect whole == piped
+      if no_color == "1" {
+        expect screen == piped
+      } else {
+        for hue in ["red", "purple", "blue", "yellow"] {
+          expect not untinted.contains("deep {hue}") and not untinted.contains("pale {hue}")
+        }
+      }
+    }
+  })
+}
