@@ -24,4 +24,5 @@
 - A hint names the bulb, and recommends no more records, once the records held prove it. It first explains each step that the player hasn't marked.
 - A new mark replaces the plant's last one for the same pair. Several in one command all apply, so `R B` is `RB`.
 - The ending shows every record that was for sale, the proof, and a smallest set of records that proves the bulb.
+- On a terminal with color, the petals and each color's name but white are tinted, unless NO_COLOR is set. A pipe gets plain text.
 - One run is one puzzle, and nothing is saved. The end of input leaves the game, with exit code 0.

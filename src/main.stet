@@ -1,5 +1,6 @@
 import cli
 import io
+import terminal
 import ./dealer { Level }
 import ./session { Session }
 
@@ -13,7 +14,7 @@ Options is cli.Cli { level as "--level", seed as "--seed N" }
 
 fn play(level: Level, seed: Int) {
   Console.print("BEFORE THE BULB BLOOMS  (--level {level.name} --seed {seed})\n")
-  var session = Session(dealer.deal(level, seed)), input = io.stdin()
+  var session = Session(dealer.deal(level, seed), terminal.palette(:output)), input = io.stdin()
   Console.print("{session.opening()}\n")
   while not session.is_over {
     line = input.read_line() else return

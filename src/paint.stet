@@ -36,7 +36,11 @@ fn tint(text: Str, color: Color, support: ColorSupport) -> Text {
 pub fn color_names(take text: Text, support: ColorSupport) -> Text {
   for hue in Hue.all {
     for color in [Color.deep(hue), Color.pale(hue)] {
-      text = text.replace("{color}", tint("{color}", color, support))
+      // A name may have been wrapped onto the next line, which in a bullet is indented.
+      for gap in [" ", "\n", "\n    "] {
+        name = "{color}".replace(" ", gap)
+        text = text.replace(name, tint(name, color, support))
+      }
     }
   }
 
@@ -58,7 +62,8 @@ fn tulip(color: Color, label: Str, support: ColorSupport) -> List<Text> {
 
   petals: List<Text> = [`|\/\/|`, "|{fill.repeat(4)}|", "\\{fill.repeat(2)}/"]
   rest: List<Text> = [`|\ || /|`, `\\||//`, "~".repeat(plot_width), label, "{color}"]
-  petals.map(row => tint(centered(row), color, support)) + rest.map(row => centered(row))
+  petals.map(row => centered(row).replace(row, tint(row, color, support)))
+    + rest.map(row => centered(row))
 }
 
 // `chosen` is a position in `blooms`.
