@@ -20,7 +20,7 @@
 - Records cost 20, 40, 60 guilders and so on, and any bulb costs 200. A prized tulip sells for 1,000 if the records held prove it, and for 500 if they don't, even if it was found by ruling out the other bulbs. Any other sells for 1.
 - Hints and `check` cost no money, but the ending counts them. A repeat of the same advice counts once.
 - A hint pencils in its conclusion. It skips steps that the player has marked, and says so if it overwrites a mark that wasn't certain.
-- The hidden answer and the unpaid records decide which step or record a hint picks, but it doesn't say what those records hold.
+- The hidden answer and the unpaid records decide which step or record a hint picks, but it doesn't say what those records hold. It mentions no bulb until the records held prove one.
 - A hint names the bulb, and recommends no more records, once the records held prove it. It first explains each step that the player hasn't marked.
 - A new mark replaces the plant's last one for the same pair. Several in one command all apply, so `R B` is `RB`.
 - The ending shows every record that was for sale, the proof, and a smallest set of records that proves the bulb.

@@ -171,6 +171,7 @@ fn Player.hint(edit self) {
     plant = plant_named(@held, rest.trim_suffix("'s record is worth its fee."))
     expect @held.entries[plant].bloom == :withheld
     expect search.other_color(@held, @puzzle.answer, @puzzle.prize) is not none
+    expect @cheapest_proofs().any(records => records.has(plant))
   } else if reply.strip_prefix("Your records prove that ") is some(rest) {
     expect rest == "{@held.name(@puzzle.answer)} will bloom {@real_color(@puzzle.answer)}."
     expect search.other_color(@held, @puzzle.answer, @puzzle.prize) is none
@@ -179,7 +180,24 @@ fn Player.hint(edit self) {
     (explanation, aside) = around(reply, " (Penciled in")
     (plant, pairs) = reader.read_explanation(@held, explanation)
     @learn(plant, pairs, aside)
+
+    // A step about a bulb would give the answer away, so it has to wait for the proof.
+    if explanation.contains("bulb") {
+      expect search.other_color(@held, @puzzle.answer, @puzzle.prize) is none
+    }
   }
+}
+
+// Returns each smallest set of records that would complete the proof.
+fn Player.cheapest_proofs(self) -> List<List<Size>> {
+  for_sale = @held.plants_marked(:withheld)
+  bought = @puzzle.opening.plants_marked(:withheld).filter(plant => not for_sale.has(plant))
+  for count in 0..=for_sale.size {
+    proofs = subsets(for_sale, count).filter(records => @is_enough(bought + records))
+    if not proofs.is_empty() { return proofs }
+  }
+
+  panic("all the records prove the answer")
 }
 
 fn Player.learn(edit self, plant: Size, take pairs: List<Text>, aside: Str) {
@@ -349,6 +367,7 @@ fn play(level: Level, seed: Int) {
 }
 
 test "at each level, every reply is true to the records that the player holds" {
+  set_time_limit(120s)
   play(each(Level.all), each(30..34))
 }
 
