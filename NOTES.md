@@ -3,6 +3,8 @@
 ## Open questions
 - Does "all obtainable records" mean that the player can afford them all? Taken as yes: the purse covers every record and a bulb, and the challenge is to spend little.
 - May a bulb that wasn't guaranteed bloom in the prized color anyway? Taken as yes: the bed isn't rigged, and the ending calls it luck.
+- Does ruling out every other bulb count as proving the last one? Taken as no: it sells for 500, and the ending says that it could have been another color, though the opening promises that one bulb is certain. Some records allow it in about 9 apprentice puzzles in 100, as Hugo's does with `--seed 32`. The alternative is to pay in full.
+- Should `note Anna R R` mean `RR`, as `R B` means `RB`? Taken as no: each mark says that she carries an R, so it's penciled in as `R?`.
 
 ## Rules that must always hold
 1. Every plant has exactly one gene of each pair from each parent.
