@@ -86,6 +86,8 @@ fn note(ledger: Ledger, rest: [Str]) -> Command {
     }
   }
 
+  letters = rest[1..].filter_map(marks.bare_letter)
+  for edit fact in facts { fact.pairs.retain(pair => marks.fits_letters(pair, letters)) }
   if facts.any(fact => fact.pairs.is_empty()) {
     fail Mistake { message: "No pair of genes fits all those marks." }
   }

@@ -75,13 +75,29 @@ pub fn phrase(fact: Fact) -> Text {
   }
 }
 
-// Reads a mark in either case. A gene's letter alone is short for "R?".
+// Reads a mark in either case. A gene's letter alone reads as "R?", until `fits_letters` counts it.
 pub fn parse(word: Str, plant: Size) -> Fact? {
   var named = List<Pair>()
   for part in word.upper_ascii().split('/') { named.append(try parse_pairs(part)) }
   trait = (try named.first()).trait()
   if named.any(pair => pair.trait() != trait) { return none }
   Fact { plant, trait, pairs: trait.pairs().filter(pair => named.has(pair)) }
+}
+
+// Returns the gene, if the mark is just its letter.
+pub fn bare_letter(word: Str) -> Gene? {
+  [letter] = word.bytes else return none
+  parse_gene(letter.upper_ascii())
+}
+
+// Each bare letter stands for one of a pair's two genes, so "Y Y" is YY, and nothing fits "Y Y Y".
+pub fn fits_letters(pair: Pair, letters: [Gene]) -> Bool {
+  match letters.filter(gene => gene.trait == pair.trait()) {
+    [] => true
+    [one] => pair.has(one)
+    [one, other] => Pair.from_genes(one, other) == pair
+    else => false
+  }
 }
 
 fn parse_pairs(part: Str) -> List<Pair>? {

@@ -39,6 +39,19 @@ pub fn pairs_meant(words: Str) -> List<Text> {
   }
 }
 
+// Returns those of `pairs` that fit all the marks of one note. A pair needs as many copies of a
+// gene as there are bare letters for it.
+pub fn pairs_noted(pairs: [Text], marks: [Text]) -> List<Text> {
+  own = marks.filter(mark => pairs_like(mark.trim_prefix("-")) == pairs)
+  pairs.filter(pair => own.all(mark => {
+    if mark.size == 1 {
+      pair.count(mark) >= own.count(other => other == mark)
+    } else {
+      pairs_meant(mark).has(pair)
+    }
+  }))
+}
+
 fn could_bloom(pair: Str, color: Str) -> Bool {
   if hue_pairs.has(pair) {
     dye_pairs.any(dye => color_of(pair, dye) == color)

@@ -76,6 +76,42 @@ test "a mark replaces the last one for its trait, and stays until it's erased" {
   expect not said(["note c dd r", "erase c", "ledger"]).contains("DD")
 }
 
+// In this puzzle, Dirk's record is lost. Griet's proves bulb 1, and Hugo's rules out the others.
+fn seed_32() -> Session { Session(dealer.deal(:apprentice, 32)) }
+
+fn Session.answer(edit self, line: Str) -> Text {
+  (@reply(line) else panic("no reply")).words().list().join(" ")
+}
+
+test "a bare letter given twice is a pair" {
+  var session = seed_32()
+  expect session.answer("note Dirk Y Y") == "Dirk: YY"
+  expect session.answer("check")
+    == "Dirk YY: possible, but not certain. By your records it could be RY."
+  expect session.answer("note dirk y d y d") == "Dirk: YY DD"
+  expect session.answer("note bulb 1 R R") == "bulb 1: RR"
+  expect session.answer("note Elsje RY/YY Y Y") == "Elsje: YY"
+}
+
+test "other repeats of a letter don't add up" {
+  var session = seed_32()
+  for words in ["Y? Y?", "Y Y?", "Y", "Y", "Y/Y Y"] {
+    expect session.answer("note Dirk {words}") == "Dirk: Y?"
+  }
+
+  expect session.answer("note Dirk Y R") == "Dirk: RY"
+  expect session.answer("note Dirk RY Y") == "Dirk: RY"
+}
+
+test "a note with too many genes for a pair is refused, and changes no mark" {
+  var session = seed_32()
+  _ = session.answer("note Dirk RY DW")
+  for words in ["Y Y Y", "D D Y Y R", "RY Y Y"] {
+    expect session.answer("note Dirk {words}") == "No pair of genes fits all those marks."
+    expect session.answer("ledger").contains("Dirk - (record lost) RY DW Elsje")
+  }
+}
+
 test "show draws a plant's ancestors, and lists its children" {
   expect last_reply(["note a rb dd", "show 1"]) == """
     bulb 1 (unflowered)
