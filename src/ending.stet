@@ -29,8 +29,8 @@ fn judgment(game: Game, chosen: Size, verdict: Verdict) -> Text {
   match verdict {
     :proved => "Yours is {color}, as your records proved that it had to be. Well reasoned!"
     :unproved_answer(other) =>
-      "Yours is {color}! It was the certain bulb, though by the records that you held, "
-        + "it could still have been {other}."
+      "Yours is {color}! It was the certain bulb, but the buyer pays in full only for records "
+        + "that prove its color, and yours left room for {other}."
     :lucky(other) => "Yours is {color}, but that was luck: it could have been {other}."
     :wrong => "Yours is {color}, not {game.puzzle.prize}. It will fetch the price of an onion."
   }

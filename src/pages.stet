@@ -21,7 +21,8 @@ pub fn story(ledger: Ledger, prize: Color) -> Text {
       + "grower's ledger has gaps, and a clerk will fill some of them for a fee. With all that "
       + "he has to sell, exactly one bulb is certain to bloom {prize}. Find it, and pay him as "
       + "little as you can. With records that prove its color, it will fetch "
-      + "{proved_value.with_commas()} guilders. A lucky guess gets half."
+      + "{proved_value.with_commas()} guilders. A lucky guess gets half, and so does a bulb "
+      + "found only by ruling out the others."
   )
 }
 

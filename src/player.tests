@@ -255,12 +255,13 @@ fn Player.read_judgment(self, words: Str, bulb: Size) -> Int {
   }
 
   start = if bulb == @puzzle.answer {
-    "Yours is {color}! It was the certain bulb, though by the records that you held, it could still"
+    "Yours is {color}! It was the certain bulb, but the buyer pays in full only for records that "
+      + "prove its color, and yours left room for"
   } else {
-    "Yours is {color}, but that was luck: it could"
+    "Yours is {color}, but that was luck: it could have been"
   }
 
-  expect others.any(other => words == "{start} have been {other}.")
+  expect others.any(other => words == "{start} {other}.")
   500
 }
 
@@ -347,6 +348,10 @@ fn Player.read_opening(self) {
   prize = @real_color(@puzzle.answer)
   expect story.contains("wants a {prize} tulip, and {@held.bulbs().size} bulbs")
   expect story.contains("exactly one bulb is certain to bloom {prize}.")
+  expect story.contains(
+    "With records that prove its color, it will fetch 1,000 guilders. A lucky guess gets half, and "
+      + "so does a bulb found only by ruling out the others."
+  )
 }
 
 fn play(level: Level, seed: Int) {

@@ -62,7 +62,7 @@ test "the ending tells proof from guesswork, and settles the accounts" {
   expect proved.contains("as your records proved")
     and proved.contains("go home with 1,000 guilders")
   guessed = said(["choose 1"])
-  expect guessed.contains("could still have been") and guessed.contains("go home with 560 guilders")
+  expect guessed.contains("yours left room for") and guessed.contains("go home with 560 guilders")
   wrong = said(["choose 2"])
   expect wrong.contains("Yours is deep blue, not deep purple")
     and wrong.contains("go home with 61 guilders")
@@ -79,9 +79,9 @@ test "a mark replaces the last one for its trait, and stays until it's erased" {
 // In this puzzle, Dirk's record is lost. Griet's proves bulb 1, and Hugo's rules out the others.
 fn seed_32() -> Session { Session(dealer.deal(:apprentice, 32)) }
 
-fn Session.answer(edit self, line: Str) -> Text {
-  (@reply(line) else panic("no reply")).words().list().join(" ")
-}
+fn on_one_line(text: Str) -> Text { text.words().list().join(" ") }
+
+fn Session.answer(edit self, line: Str) -> Text { on_one_line(@reply(line) else panic("no reply")) }
 
 test "a bare letter given twice is a pair" {
   var session = seed_32()
@@ -110,6 +110,32 @@ test "a note with too many genes for a pair is refused, and changes no mark" {
     expect session.answer("note Dirk {words}") == "No pair of genes fits all those marks."
     expect session.answer("ledger").contains("Dirk - (record lost) RY DW Elsje")
   }
+}
+
+test "ruling out the other bulbs pays half, as a guess does, and the opening says so" {
+  var session = seed_32()
+  expect on_one_line(session.opening())
+    .contains("A lucky guess gets half, and so does a bulb found only by ruling out the others.")
+
+  (buys_hugo, purse) = each((true, 600), (false, 620))
+  if buys_hugo { _ = session.answer("buy Hugo") }
+  spring = session.answer("choose 1")
+  expect spring.contains(
+    "Yours is deep red! It was the certain bulb, but the buyer pays in full only for records that "
+      + "prove its color, and yours left room for deep blue."
+  )
+  expect spring.contains("You sell your tulip for 500 guilders, and go home with {purse} guilders.")
+  expect spring.ends_with("The proof can be made with 1 (Griet).")
+}
+
+test "a record that proves the bulb's own color pays in full" {
+  var session = seed_32()
+  _ = session.answer("buy Griet")
+  spring = session.answer("choose 1")
+  expect spring.contains(
+    "Yours is deep red, as your records proved that it had to be. Well reasoned!"
+  )
+  expect spring.contains("You sell your tulip for 1,000 guilders, and go home with 1,100 guilders.")
 }
 
 test "show draws a plant's ancestors, and lists its children" {
