@@ -89,3 +89,18 @@ test "a terminal shows each color's name in that color, unless NO_COLOR is set" 
     }
   })
 }
+
+test "a terminal with 256 colors tints each flower's petals as it does its name" with scenarios {
+  scenarios.run(main, autostart: false, settings: ["TERM=xterm-256color"], () => {
+    game = start_command("--seed 32", piped_input: "choose 1\n".bytes, has_terminal: true)
+    expect game.wait_for_exit(1s) == 0
+
+    // Each tint is written as <160mtext>, and the spaces between the flowers are closed up.
+    screen = game.terminal_output().replace("\u{1b}[0m", ">").replace("\u{1b}[38;5;", "<")
+    rows = screen.lines().map(row => row.words().list().join(" "))
+    top = rows.find(`<160m|\/\/|> <117m|\/\/|> <27m|\/\/|>`) else panic("no such petals: {screen}")
+    expect rows[top + 1] == `<160m|####|> <117m|::::|> <27m|####|>`
+    expect rows[top + 2] == `<160m\##/> <117m\::/> <27m\##/>`
+    expect rows[top + 7] == "<160mdeep red> <117mpale blue> <27mdeep blue>"
+  })
+}

@@ -16,3 +16,27 @@ test "names are tinted only where the terminal has color" {
   expect color_names("a pale blue one", :ansi16) == "a \u{1b}[34mpale blue\u{1b}[0m one"
   expect color_names("a deep red one", each(:plain, :no_color)) == "a deep red one"
 }
+
+fn any_color() -> Color {
+  each([Color.white] + Hue.all.map(hue => Color.deep(hue)) + Hue.all.map(hue => Color.pale(hue)))
+}
+
+// Returns the code of each tint in a row, from left to right.
+fn tints(row: Str) -> List<Text> {
+  row.split_text("\u{1b}[")[1..].map(piece => copy piece.cut('m').0).filter(code => code != "0")
+}
+
+test "each flower's petals have the tint of the name under it" {
+  (blooms, support) = ([any_color(), any_color()], each(ColorSupport.all))
+  rows = bed(blooms, each(0, 1), support).lines().map(row => copy row)
+  expect rows[7].words().list().join(" ") == "{blooms[0]} {blooms[1]}"
+
+  // White's name is never tinted. Its petals are light gray where the terminal has that.
+  expected = blooms.flat_map(color => {
+    if color == :white and support is :ansi256 | :true_color { return ["38;5;250"] }
+    tints(color_names("{color}", support))
+  })
+
+  for row in rows[..3] { expect tints(row) == expected }
+  for row in rows[3..] { expect tints(row).is_empty() }
+}
