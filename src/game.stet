@@ -108,3 +108,15 @@ pub fn Verdict.sale_price(self) -> Int {
     :wrong => common_value
   }
 }
+
+// Only records that prove the bulb's own color earn the full price. Without them, a prized tulip
+// gets half, even if they rule out every other bulb.
+pub proof fn full_price_is_for_proof(game: Game, bulb: Size) {
+  require bulb < game.ledger.entries.size
+
+  spec is_proved = game.ledger.guarantees(bulb, game.puzzle.prize)
+  spec is_prized = game.puzzle.bed[bulb].color() == game.puzzle.prize
+  claim if game.verdict(bulb) returns verdict {
+    verdict.sale_price() == if is_proved { 1000 } else if is_prized { 500 } else { 1 }
+  }
+}
