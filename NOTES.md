@@ -14,6 +14,9 @@ None.
 8. Two genes of one pair, typed with a space between them, mean the same as when typed together.
 9. I'm paid in full exactly when the records that I hold prove that my bulb has the prized color, and I'm told that before I spend anything.
 10. A flower is never painted in another color than the one named under it.
+11. Whatever `why` presents as certain follows from the records that I hold, and it never disagrees with `check` or the ending.
+12. Every garden that I'm shown could be true by my records, and does show my mark or my bulb failing.
+13. `why` tells me nothing of hidden genes or unpaid records, even by its choice of steps or garden.
 
 ## Other rules
 - A record is the color of one plant that has bloomed. Some are for sale, and some are lost for good. Parents are always known.
@@ -23,7 +26,12 @@ None.
 - Records cost 20, 40, 60 guilders and so on, and any bulb costs 200. A prized tulip sells for 1,000 if the records held prove it, and for 500 if they don't, even if it was found by ruling out the other bulbs. Any other sells for 1.
 - The opening warns that a lucky guess gets half, and so does ruling out the other bulbs. If the certain bulb is chosen without proof, the ending says what the buyer pays for, and names a color that the records left room for.
 - The bed isn't rigged: a bulb that wasn't guaranteed may bloom in the prized color, and the ending calls that luck.
-- Hints and `check` cost no money, but the ending counts them. A repeat of the same advice counts once.
+- Hints, `check` and `why` cost no money, but the ending counts them. The same whole reply again counts once, and a refusal doesn't count.
+- `why` reads names and marks as `note` does, and a name alone stands for its penciled marks. For each pair, hue first, it prints `check`'s line, wrapped if it's long, and then the reason. A blank line parts the two pairs. It changes no mark, and doesn't affect the next hint.
+- `why` with just a bulb asks about the prize, whatever is penciled. To rule a bulb out, it explains one pair: hue if steps can do it, else dye.
+- The reason for what's certain or ruled out is the first of these that applies: the mark admits every pair, the plant's own color settles it, steps show it, or no simple steps do. Each step uses only colors on record and earlier steps, and gives the result or is used by a later one.
+- The reason for what's only possible is a garden, set out as the ledger is, without the other bulbs. It shows the pair that was asked about, or both for the prize, and the plant has the other pair or color that was named.
+- Unless the choice was proved, the judgment is followed by `why`'s garden if the bulb bloomed prized, by `why`'s reason if the records had ruled it out, and otherwise by the real genes.
 - A hint pencils in its conclusion. It skips steps that the player has marked, and says so if it overwrites a mark that wasn't certain.
 - The hidden answer and the unpaid records decide which step or record a hint picks, but it doesn't say what those records hold. It mentions no bulb until the records held prove one.
 - A hint names the bulb, and recommends no more records, once the records held prove it. It first explains each step that the player hasn't marked.
