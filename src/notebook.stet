@@ -94,6 +94,6 @@ pub fn standing(ledger: Ledger, mark: Fact) -> Standing {
   if search.exception_to(ledger, mark.opposite()) is none {
     :impossible
   } else {
-    :guess(exception.pair(mark.trait))
+    :guess(exception[mark.plant].pair(mark.trait))
   }
 }

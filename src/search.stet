@@ -76,17 +76,27 @@ fn solve_trait(ledger: Ledger, trait: Trait, fact: Fact) -> List<Pair>? {
   solve(ledger, if trait == fact.trait { supposing(sheet, fact.plant, fact.pairs) } else { sheet })
 }
 
-// Returns genes that the plant could have in spite of the fact, or none if the fact is certain.
-pub fn exception_to(ledger: Ledger, fact: Fact) -> Genome? {
+// Returns a bed that the records allow in spite of the fact, or none if the fact is certain.
+pub fn exception_to(ledger: Ledger, fact: Fact) -> List<Genome>? {
   require fact.plant < ledger.entries.size
 
   claim (result is none) == ledger.forces(fact)
-  claim if result is some(genome) {
-    ledger.leaves_open(fact.plant, genome) and not fact.pairs.has(genome.pair(fact.trait))
+  claim if result is some(bed) {
+    ledger.allows(bed) and not fact.pairs.has(bed[fact.plant].pair(fact.trait))
   }
 
-  bed = try find_bed(ledger, fact.opposite())
-  bed[fact.plant]
+  find_bed(ledger, fact.opposite())
+}
+
+// Returns a bed in which the plant has another color, or none if this one is guaranteed.
+pub fn exception_to_color(ledger: Ledger, plant: Size, color: Color) -> List<Genome>? {
+  require plant < ledger.entries.size
+
+  claim (result is none) == ledger.guarantees(plant, color)
+  claim if result is some(bed) { ledger.allows(bed) and bed[plant].color() != color }
+
+  exception_to(ledger, Fact { plant, trait: :hue, pairs: color.pairs(:hue) })
+    else exception_to(ledger, Fact { plant, trait: :dye, pairs: color.pairs(:dye) })
 }
 
 // Returns another color that the plant could have, or none if this one is guaranteed.
@@ -96,7 +106,6 @@ pub fn other_color(ledger: Ledger, plant: Size, color: Color) -> Color? {
   claim (result is none) == ledger.guarantees(plant, color)
   claim if result is some(other) { other != color and ledger.could_bloom(plant, other) }
 
-  other_hue = exception_to(ledger, Fact { plant, trait: :hue, pairs: color.pairs(:hue) })
-  other_dye = exception_to(ledger, Fact { plant, trait: :dye, pairs: color.pairs(:dye) })
-  (other_hue else other_dye).map(genome => genome.color())
+  bed = try exception_to_color(ledger, plant, color)
+  bed[plant].color()
 }

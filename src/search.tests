@@ -48,6 +48,12 @@ test "a bulb that isn't guaranteed has another color that it could be" {
   expect other_color(purple_family(:withheld), 4, :deep(:purple)) == :deep(:red)
 }
 
+test "an exception is a whole bed that fits the records" {
+  ledger = purple_family(:withheld)
+  bed = exception_to_color(ledger, 4, :deep(:purple)) else panic("the bulb isn't guaranteed")
+  expect ledger.agrees_with(bed) and bed[4].color() == :deep(:red)
+}
+
 // A yellow child takes a Y from both parents, so its purple sibling shows that one is RY and the
 // other BY, but not which. Either way, no child of theirs is RR.
 test "the search sees what simple steps miss" {
