@@ -1,0 +1,70 @@
+// Finds the reasons that `why` gives. They come from the ledger and never from the puzzle or the
+// pencil, so not even the choice of a step or a bed can give away what's hidden.
+import ./argument
+import ./deduction { Step }
+import ./genes { Color, Genome }
+import ./ledger { Fact, Ledger }
+import ./search
+
+// Why a fact is certain.
+pub type Grounds =
+  | every_tulip
+  | bloomed(plant: Size, color: Color)
+  | steps(List<Step>)
+  | every_bed  // Only the search shows it.
+
+// Each color that they cite is on record, and each step is certain.
+pub spec fn Grounds.is_certain(self, ledger: Ledger) -> Bool {
+  match self {
+    :bloomed(plant, color) =>
+      plant < ledger.entries.size and ledger.entries[plant].bloom == :seen(color)
+    :steps(steps) => every step in steps { step.is_certain(ledger) }
+    :every_tulip | :every_bed => true
+  }
+}
+
+// What's only possible comes with a bed in which it's false.
+pub type Answer = certain(Grounds) | ruled_out(Grounds) | possible(List<Genome>)
+
+pub fn for_mark(ledger: Ledger, mark: Fact) -> Answer {
+  require mark.plant < ledger.entries.size
+
+  claim (result is :certain(_)) == ledger.forces(mark)
+  claim (result is :ruled_out(_)) == (ledger.forces(mark.opposite()) and not ledger.forces(mark))
+  claim match result {
+    :certain(grounds) | :ruled_out(grounds) => grounds.is_certain(ledger)
+    :possible(bed) => ledger.allows(bed) and not mark.pairs.has(bed[mark.plant].pair(mark.trait))
+  }
+
+  bed = search.exception_to(ledger, mark) else return :certain(grounds_for(ledger, mark))
+  if search.exception_to(ledger, mark.opposite()) is none {
+    :ruled_out(grounds_for(ledger, mark.opposite()))
+  } else {
+    :possible(bed)
+  }
+}
+
+fn grounds_for(ledger: Ledger, fact: Fact) -> Grounds {
+  proved require ledger.forces(fact)
+
+  claim result.is_certain(ledger)
+  claim if result is :every_tulip {
+    every genome: Genome { fact.pairs.has(genome.pair(fact.trait)) }
+  }
+
+  // A color is given as the reason only if every tulip of that color bears the fact out.
+  claim if result is :bloomed(plant, color) {
+    plant == fact.plant and every genome: Genome {
+      if genome.color() == color { fact.pairs.has(genome.pair(fact.trait)) }
+    }
+  }
+
+  if fact.is_unknown() { return :every_tulip }
+  if ledger.entries[fact.plant].bloom is :seen(color)
+      and color.pairs(fact.trait).all(pair => fact.pairs.has(pair)) {
+    return :bloomed(fact.plant, color)
+  }
+
+  steps = argument.find(ledger, [fact]) else return :every_bed
+  :steps(steps)
+}

@@ -1,0 +1,43 @@
+import ./ledger { Entry }
+import ./marks
+import ./samples { cross, founder, purple_family }
+
+fn ask(ledger: Ledger, plant: Size, mark: Str) -> Answer {
+  for_mark(ledger, marks.parse(mark, plant) else panic("not a mark"))
+}
+
+test "a mark gets the plainest reason that applies" {
+  ledger = purple_family(:withheld)
+  expect ask(ledger, 2, "DD/DW/WW") == :certain(:every_tulip)
+  expect ask(ledger, 2, "R?") == :certain(:bloomed(2, :deep(:red)))
+  expect ask(ledger, 2, "B?") == :ruled_out(:bloomed(2, :deep(:red)))
+  expect ask(ledger, 2, "RR") is :certain(:steps([step])) and step.after.pairs == [:rr]
+  expect ask(ledger, 2, "Y?") is :ruled_out(:steps([step])) and step.after.pairs == [:rr]
+  expect ask(ledger, 3, "BB") is :possible(bed) and bed[3].hue == :rr
+}
+
+test "a white bloom settles the dye, but not the hue" {
+  ledger = Ledger {
+    entries: [founder(:white), founder(:deep(:red)), cross(0, 1, :seen(:pale(:yellow)))],
+  }
+
+  expect ask(ledger, 0, "WW") == :certain(:bloomed(0, :white))
+  expect ask(ledger, 0, "Y?") is :certain(:steps([_]))
+}
+
+// One parent is RY and the other BY, but no step can say which.
+test "what only the search can see has no steps" {
+  unknown = Entry { parents: none, bloom: :lost }
+  ledger = Ledger {
+    entries: [
+      unknown,
+      unknown,
+      cross(0, 1, :seen(:deep(:yellow))),
+      cross(0, 1, :seen(:deep(:purple))),
+      cross(0, 1, :seen(:deep(:red))),
+    ],
+  }
+
+  expect ask(ledger, 4, "RY") == :certain(:every_bed)
+  expect ask(ledger, 4, "RR") == :ruled_out(:every_bed)
+}
