@@ -8,6 +8,8 @@ pub type Command =
   | note(Size, List<Fact>)
   | erase(Size)
   | check
+  | why_marks(List<Fact>)
+  | why_penciled(Size)
   | hint
   | buy(Size)
   | choose(Size)
@@ -19,6 +21,8 @@ pub type Command =
 pub data Mistake { message: Text }
 
 pub const reminder = "Type show NAME, note NAME GENES, buy NAME, hint, choose NUMBER or help."
+
+pub const why_usage = "Name a plant and its genes, as in: why Anna RB D?"
 
 pub const help = """
   ledger            show the pedigree
@@ -57,6 +61,7 @@ pub fn parse(line: Str, ledger: Ledger) -> Command? {
     "note" | "n" | "pencil" => note(ledger, rest)
     "erase" => :erase(only_plant(ledger, verb, rest))
     "check" => alone(:check, verb, rest)
+    "why" => why(ledger, rest)
     "hint" => alone(:hint, verb, rest)
     "buy" => :buy(only_plant(ledger, verb, rest))
     "choose" => :choose(only_bulb(ledger, rest))
@@ -75,8 +80,20 @@ fn note(ledger: Ledger, rest: [Str]) -> Command {
   }
 
   plant = named_plant(ledger, rest[0])
+  :note(plant, read_marks(plant, rest[1..]))
+}
+
+fn why(ledger: Ledger, rest: [Str]) -> Command {
+  if rest.is_empty() { fail Mistake { message: why_usage } }
+  plant = named_plant(ledger, rest[0])
+  if rest.size > 1 { return :why_marks(read_marks(plant, rest[1..])) }
+  :why_penciled(plant)
+}
+
+// Returns one fact for each trait that the words mark.
+fn read_marks(plant: Size, words: [Str]) -> List<Fact> {
   var facts = List<Fact>()
-  for word in rest[1..] {
+  for word in words {
     fact = marks.parse(word, plant)
       else fail Mistake { message: "A mark looks like RB, DW, RR/RY, R? or -Y." }
     if edit facts.first_where(other => other.trait == fact.trait) is some(earlier) {
@@ -86,13 +103,13 @@ fn note(ledger: Ledger, rest: [Str]) -> Command {
     }
   }
 
-  letters = rest[1..].filter_map(marks.bare_letter)
+  letters = words.filter_map(marks.bare_letter)
   for edit fact in facts { fact.pairs.retain(pair => marks.fits_letters(pair, letters)) }
   if facts.any(fact => fact.pairs.is_empty()) {
     fail Mistake { message: "No pair of genes fits all those marks." }
   }
 
-  :note(plant, facts)
+  facts
 }
 
 fn only_plant(ledger: Ledger, verb: Str, rest: [Str]) -> Size {

@@ -3,8 +3,8 @@
 import unicode
 import unicode/wrapping
 import ./game { bulb_price, proved_value }
-import ./genes { Color }
-import ./ledger { Bloom, Ledger }
+import ./genes { Color, Genome, Trait }
+import ./ledger { Bloom, Fact, Ledger }
 import ./marks
 import ./notebook { Notebook, standing }
 
@@ -54,25 +54,36 @@ pub fn pencil(notebook: Notebook, plant: Size) -> Text {
 }
 
 pub fn pedigree(ledger: Ledger, notebook: Notebook) -> Text {
-  var rows: List<List<Text>> = [["PLANT", "PARENTS", "BLOOM", "PENCIL"]]
+  plant_table(ledger, ledger.bulbs(), "PENCIL", plant => pencil(notebook, plant))
+}
+
+// Shows a bed's genes in place of the pencil marks, and no bulb unless it's the subject.
+pub fn garden(ledger: Ledger, bed: [Genome], subject: Size, traits: [Trait]) -> Text {
+  // The player is never shown a garden that their records rule out.
+  proved require ledger.allows(bed)
+
+  plant_table(ledger, ledger.bulbs().filter(bulb => bulb == subject), "GENES", plant => {
+    traits.map(trait => bed[plant].pair(trait).letters()).join(" ")
+  })
+}
+
+// Lists the named plants and these bulbs. `heading` and `cell` fill the last column.
+fn plant_table(ledger: Ledger, bulbs: [Size], heading: Str, cell: fn(Size) -> Text) -> Text {
+  var rows: List<List<Text>> = [["PLANT", "PARENTS", "BLOOM", heading]]
   for plant, entry in ledger.entries {
-    if starts_group(ledger, plant) { rows.push([]) }
+    if entry.bloom == :unflowered and not bulbs.has(plant) { continue }
+    if starts_group(ledger, bulbs, plant) { rows.push([]) }
     parents =
       entry.parents.map(couple => "{ledger.name(couple.mother)} x {ledger.name(couple.father)}")
-    rows.push([
-      ledger.name(plant),
-      parents else "-",
-      bloom_text(entry.bloom),
-      pencil(notebook, plant),
-    ])
+    rows.push([ledger.name(plant), parents else "-", bloom_text(entry.bloom), cell(plant)])
   }
 
   unicode.format_table(rows, []).trim_end()
 }
 
 // Each generation is a group, and so are the bulbs.
-fn starts_group(ledger: Ledger, plant: Size) -> Bool {
-  if ledger.bulbs().find(plant) is some(position) { return position == 0 }
+fn starts_group(ledger: Ledger, bulbs: [Size], plant: Size) -> Bool {
+  if bulbs.find(plant) is some(position) { return position == 0 }
   plant > 0 and generation(ledger, plant) != generation(ledger, plant - 1)
 }
 
@@ -115,16 +126,18 @@ fn summary(ledger: Ledger, notebook: Notebook, plant: Size) -> Text {
 pub fn review(ledger: Ledger, notebook: Notebook) -> Text {
   var lines = List<Text>()
   for plant in 0..ledger.entries.size {
-    for mark in notebook.about(plant) {
-      comment = match standing(ledger, mark) {
-        :certain => "certain."
-        :guess(pair) => "possible, but not certain. By your records it could be {pair.letters()}."
-        :impossible => "your records rule that out."
-      }
-
-      lines.push("{ledger.name(plant)} {marks.write(mark)}: {comment}")
-    }
+    for mark in notebook.about(plant) { lines.push(review_line(ledger, mark)) }
   }
 
   lines.join("\n")
+}
+
+pub fn review_line(ledger: Ledger, mark: Fact) -> Text {
+  comment = match standing(ledger, mark) {
+    :certain => "certain."
+    :guess(pair) => "possible, but not certain. By your records it could be {pair.letters()}."
+    :impossible => "your records rule that out."
+  }
+
+  "{ledger.name(mark.plant)} {marks.write(mark)}: {comment}"
 }

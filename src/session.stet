@@ -8,11 +8,13 @@ import ./deduction { Step }
 import ./ending
 import ./game { Game }
 import ./hints
+import ./ledger { Fact }
 import ./marks
 import ./notebook { Notebook }
 import ./pages
 import ./paint
 import ./puzzle { Puzzle }
+import ./why
 
 pub type Session {
   game: Game,
@@ -54,6 +56,8 @@ fn Session.obey(edit self, command: Command) -> Text {
       "{@game.ledger.name(plant)}: no marks"
     }
     :check => @check()
+    :why_marks(facts) => @explain_marks(facts)
+    :why_penciled(plant) => @explain_marks(@notebook.about(plant))
     :hint => {
       hint = @hint()
       @advise(pages.wrap(hint))
@@ -91,6 +95,11 @@ fn Session.advise(edit self, take text: Text) -> Text {
 fn Session.check(edit self) -> Text {
   if @notebook.is_empty() { return "You haven't penciled anything in yet." }
   @advise(pages.review(@game.ledger, @notebook))
+}
+
+fn Session.explain_marks(edit self, facts: [Fact]) -> Text {
+  if facts.is_empty() { return commands.why_usage }
+  @advise(why.about_marks(@game.ledger, facts))
 }
 
 fn Session.hint(edit self) -> Text {

@@ -227,5 +227,5 @@ test "hints still get there after any marks and purchases" (
 }
 
 test "no line causes a panic" (text: Text) {
-  _ = said([each("", "note ", "note a ", "buy ", "choose ") + text])
+  _ = said([each("", "note ", "note a ", "why ", "why a ", "buy ", "choose ") + text])
 }

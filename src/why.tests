@@ -1,0 +1,86 @@
+import ./dealer
+import ./session { Session }
+
+// In this puzzle, Dirk's record is lost. Griet's proves bulb 1, and Hugo's rules out the others.
+fn seed_32() -> Session { Session(dealer.deal(:apprentice, 32)) }
+
+fn Session.ask(edit self, line: Str) -> Text { @reply(line) else panic("no reply") }
+
+fn on_one_line(text: Str) -> Text { text.words().list().join(" ") }
+
+test "a mark that needs no steps gets a sentence" {
+  var session = seed_32()
+  expect session.ask("why Floris YY") == "Floris YY: certain.\nFloris bloomed deep yellow."
+  expect session.ask("why Floris R")
+    == "Floris R?: your records rule that out.\nFloris bloomed deep yellow."
+  expect session.ask("why Floris DD/DW/WW")
+    == "Floris DD/DW/WW: certain.\nThat's true of every tulip."
+}
+
+test "steps explain each pair, hue first, and leave the marks and the purse alone" {
+  var session = seed_32()
+  before = session.ask("ledger")
+  expect session.ask("why dirk d y") == """
+    Dirk Y?: certain.
+      * Floris (deep yellow, YY) took one hue gene from Dirk. So Dirk must carry
+        Y.
+
+    Dirk D?: certain.
+      * Floris (deep yellow, DD) took one dye gene from Dirk. So Dirk must carry
+        D.
+    """
+  expect session.ask("why Ida Y?") == """
+    Ida Y?: your records rule that out.
+      * Bram (pale purple, RB) can pass on only R or B, and Anna (pale purple, RB)
+        can pass on only R or B. So their child Ida (white) must lack Y.
+    """
+  expect session.ask("ledger") == before and before.contains("Purse: 320 guilders.")
+}
+
+const dirk_yy = """
+  Dirk YY: possible, but not certain. By your records it could be RY.
+  One way that it could be, which may not be the real one:
+  PLANT   PARENTS      BLOOM              GENES
+  Anna    -            pale purple        RB
+  Bram    -            pale purple        RB
+  Cato    -            pale yellow        YY
+  Dirk    -            (record lost)      RY
+
+  Elsje   Cato x Dirk  (record for sale)  RY
+  Floris  Cato x Dirk  deep yellow        YY
+  Griet   Bram x Anna  (record for sale)  RR
+  Hugo    Bram x Anna  (record for sale)  RR
+  Ida     Bram x Anna  white              RR
+  """
+
+test "a mark that's only possible gets a garden in which it fails" {
+  var session = seed_32()
+  expect session.ask("why Dirk Y Y") == dirk_yy
+}
+
+test "a name alone asks about its marks, a repeat counts once, and a refusal doesn't count" {
+  var session = seed_32()
+  for line in ["why", "why Dirk"] {
+    expect session.ask(line) == "Name a plant and its genes, as in: why Anna RB D?"
+  }
+
+  for line in ["why Zed RR", "why Zed", "why 4", "why bulb"] {
+    expect session.ask(line) == "The ledger has no such plant."
+  }
+
+  expect session.ask("why Dirk Y Y Y") == "No pair of genes fits all those marks."
+  expect session.ask("why Dirk red") == "A mark looks like RB, DW, RR/RY, R? or -Y."
+  expect session == seed_32()
+
+  _ = session.ask("note Dirk YY")
+  expect session.ask("why Dirk") == dirk_yy
+  expect session.ask("why d yy") == dirk_yy
+  expect on_one_line(session.ask("choose 1")).contains("You took 1 hint and")
+}
+
+test "what simple steps can't reach is said to be so" {
+  reason = "No simple steps show it, but every garden that fits your records agrees."
+  var apprentice = Session(dealer.deal(:apprentice, 3)), master = Session(dealer.deal(:master, 5))
+  expect apprentice.ask("why 1 RB") == "bulb 1 RB: your records rule that out.\n{reason}"
+  expect master.ask("why Cato RR") == "Cato RR: your records rule that out.\n{reason}"
+}
