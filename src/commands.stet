@@ -10,6 +10,7 @@ pub type Command =
   | check
   | why_marks(List<Fact>)
   | why_penciled(Size)
+  | why_bulb(Size)
   | hint
   | buy(Size)
   | choose(Size)
@@ -87,7 +88,7 @@ fn why(ledger: Ledger, rest: [Str]) -> Command {
   if rest.is_empty() { fail Mistake { message: why_usage } }
   plant = named_plant(ledger, rest[0])
   if rest.size > 1 { return :why_marks(read_marks(plant, rest[1..])) }
-  :why_penciled(plant)
+  if ledger.bulbs().has(plant) { :why_bulb(plant) } else { :why_penciled(plant) }
 }
 
 // Returns one fact for each trait that the words mark.

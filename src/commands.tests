@@ -32,9 +32,13 @@ test "a command is obeyed just when it names one plant, and is about that plant"
   expect parse("buy {subject}", ledger) == :buy(plant)
   expect parse("note {subject} dd", ledger)
     == :note(plant, [Fact { plant, trait: :dye, pairs: [:dd] }])
+  expect parse("why {subject} dd", ledger)
+    == :why_marks([Fact { plant, trait: :dye, pairs: [:dd] }])
   if plant >= 4 {
+    expect parse("why {subject}", ledger) == :why_bulb(plant)
     expect parse("choose {subject}", ledger) == :choose(plant)
   } else {
+    expect parse("why {subject}", ledger) == :why_penciled(plant)
     expect parse("choose {subject}", ledger) fails Mistake { .. }
   }
 }

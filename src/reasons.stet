@@ -3,7 +3,7 @@
 import ./argument
 import ./deduction { Step }
 import ./genes { Color, Genome }
-import ./ledger { Fact, Ledger }
+import ./ledger { Fact, Ledger, facts_for_color }
 import ./search
 
 // Why a fact is certain.
@@ -65,6 +65,36 @@ fn grounds_for(ledger: Ledger, fact: Fact) -> Grounds {
     return :bloomed(fact.plant, color)
   }
 
-  steps = argument.find(ledger, [fact]) else return :every_bed
-  :steps(steps)
+  by_steps(ledger, [fact]) else :every_bed
+}
+
+fn by_steps(ledger: Ledger, goals: [Fact]) -> Grounds? {
+  claim if result is some(grounds) { grounds is :steps(_) and grounds.is_certain(ledger) }
+
+  :steps(try argument.find(ledger, goals))
+}
+
+// Answers whether the bulb will bloom in the prized color.
+pub fn for_bulb(ledger: Ledger, bulb: Size, prize: Color) -> Answer {
+  require bulb < ledger.entries.size
+
+  claim (result is :certain(_)) == ledger.guarantees(bulb, prize)
+  claim if result is :ruled_out(_) { not ledger.could_bloom(bulb, prize) }
+  claim match result {
+    :certain(grounds) | :ruled_out(grounds) => grounds.is_certain(ledger)
+    :possible(bed) => ledger.allows(bed) and bed[bulb].color() != prize
+  }
+
+  bed = search.exception_to_color(ledger, bulb, prize)
+    else return :certain(by_steps(ledger, facts_for_color(bulb, prize)) else :every_bed)
+
+  // The two pairs are inherited apart, so a color is ruled out only if one of its pairs is.
+  wrong_hue = Fact { plant: bulb, trait: :hue, pairs: prize.pairs(:hue) }.opposite()
+  wrong_dye = Fact { plant: bulb, trait: :dye, pairs: prize.pairs(:dye) }.opposite()
+  if search.exception_to(ledger, wrong_hue) is not none
+      and search.exception_to(ledger, wrong_dye) is not none {
+    return :possible(bed)
+  }
+
+  :ruled_out(by_steps(ledger, [wrong_hue]) else by_steps(ledger, [wrong_dye]) else :every_bed)
 }

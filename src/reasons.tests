@@ -1,3 +1,5 @@
+import ./dealer
+import ./genes { Trait }
 import ./ledger { Entry }
 import ./marks
 import ./samples { cross, founder, purple_family }
@@ -25,19 +27,36 @@ test "a white bloom settles the dye, but not the hue" {
   expect ask(ledger, 0, "Y?") is :certain(:steps([_]))
 }
 
-// One parent is RY and the other BY, but no step can say which.
-test "what only the search can see has no steps" {
+// One parent is RY and the other BY, but no step can say which. So no child of theirs is RR.
+fn hard_family() -> List<Entry> {
   unknown = Entry { parents: none, bloom: :lost }
-  ledger = Ledger {
-    entries: [
-      unknown,
-      unknown,
-      cross(0, 1, :seen(:deep(:yellow))),
-      cross(0, 1, :seen(:deep(:purple))),
-      cross(0, 1, :seen(:deep(:red))),
-    ],
-  }
+  [
+    unknown,
+    unknown,
+    cross(0, 1, :seen(:deep(:yellow))),
+    cross(0, 1, :seen(:deep(:purple))),
+    cross(0, 1, :seen(:deep(:red))),
+  ]
+}
 
+test "what only the search can see has no steps" {
+  ledger = Ledger { entries: hard_family() }
   expect ask(ledger, 4, "RY") == :certain(:every_bed)
   expect ask(ledger, 4, "RR") == :ruled_out(:every_bed)
+}
+
+test "a bulb is ruled out by its hue if steps can do that, and otherwise by its dye" {
+  ledger = purple_family(:seen(:deep(:blue)))
+  (prize, trait) = each((Color.pale(:red), Trait.hue), (Color.pale(:purple), Trait.dye))
+  :ruled_out(:steps(steps)) = for_bulb(ledger, 4, prize) else panic("no steps rule it out")
+  expect not steps.is_empty() and steps.all(step => step.after.trait == trait)
+}
+
+// Only the search shows that this bulb isn't RB. It has a white parent, so it can't be deep.
+test "a hue that only the search rules out gives way to steps about the dye" {
+  ledger = dealer.deal(:apprentice, 3).opening
+  bulb = ledger.bulbs()[0]
+  expect for_bulb(ledger, bulb, :pale(:purple)) == :ruled_out(:every_bed)
+  expect for_bulb(ledger, bulb, :deep(:purple)) is :ruled_out(:steps([step]))
+    and step.after.pairs == [:dw, :ww]
 }

@@ -58,6 +58,7 @@ fn Session.obey(edit self, command: Command) -> Text {
     :check => @check()
     :why_marks(facts) => @explain_marks(facts)
     :why_penciled(plant) => @explain_marks(@notebook.about(plant))
+    :why_bulb(bulb) => @advise(why.about_bulb(@game.ledger, bulb, @game.puzzle.prize))
     :hint => {
       hint = @hint()
       @advise(pages.wrap(hint))

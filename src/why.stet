@@ -1,5 +1,6 @@
 // Puts the answers to `why` into words.
 import ./argument
+import ./genes { Color, Genome, Trait }
 import ./ledger { Fact, Ledger }
 import ./pages { wrap }
 import ./reasons { Grounds }
@@ -17,6 +18,28 @@ fn about_mark(ledger: Ledger, mark: Fact) -> Text {
   }
 
   "{wrap(pages.review_line(ledger, mark))}\n{reason}"
+}
+
+pub fn about_bulb(ledger: Ledger, bulb: Size, prize: Color) -> Text {
+  name = ledger.name(bulb)
+  (line, reason) = match reasons.for_bulb(ledger, bulb, prize) {
+    :certain(grounds) =>
+      ("Your records prove that {name} will bloom {prize}.", explain(ledger, grounds))
+    :ruled_out(grounds) =>
+      ("Your records prove that {name} won't bloom {prize}.", explain(ledger, grounds))
+    :possible(bed) => (
+      "Your records allow {name} to bloom {prize}, but leave room for {bed[bulb].color()}.",
+      "{one_way}\n{failing_garden(ledger, bed, bulb, prize)}",
+    )
+  }
+
+  "{wrap(line)}\n{reason}"
+}
+
+fn failing_garden(ledger: Ledger, bed: [Genome], bulb: Size, prize: Color) -> Text {
+  proved require bulb < bed.size and ledger.allows(bed) and bed[bulb].color() != prize
+
+  pages.garden(ledger, bed, bulb, Trait.all)
 }
 
 fn explain(ledger: Ledger, grounds: Grounds) -> Text {

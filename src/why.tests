@@ -84,3 +84,57 @@ test "what simple steps can't reach is said to be so" {
   expect apprentice.ask("why 1 RB") == "bulb 1 RB: your records rule that out.\n{reason}"
   expect master.ask("why Cato RR") == "Cato RR: your records rule that out.\n{reason}"
 }
+
+const bulb_1_blue = """
+  PLANT   PARENTS         BLOOM              GENES
+  Anna    -               pale purple        RB DW
+  Bram    -               pale purple        RB DW
+  Cato    -               pale yellow        YY DW
+  Dirk    -               (record lost)      RY DD
+
+  Elsje   Cato x Dirk     (record for sale)  RY DD
+  Floris  Cato x Dirk     deep yellow        YY DD
+  Griet   Bram x Anna     (record for sale)  RB DD
+  Hugo    Bram x Anna     (record for sale)  RR DD
+  Ida     Bram x Anna     white              RR WW
+
+  bulb 1  Floris x Griet  (unflowered)       BY DD
+  """
+
+test "a bulb alone asks about the prize, whatever is penciled" {
+  var session = seed_32()
+  for line in ["note Griet RR DD", "note 1 RY DD"] { _ = session.ask(line) }
+  expect session.ask("why 1") == """
+    Your records allow bulb 1 to bloom deep red, but leave room for deep blue.
+    One way that it could be, which may not be the real one:
+    {bulb_1_blue}
+    """
+
+  _ = session.ask("buy Griet")
+  expect session.ask("why bulb 1") == """
+    Your records prove that bulb 1 will bloom deep red.
+      * Bram (pale purple, RB) can pass on only R or B, and Anna (pale purple, RB)
+        can pass on only R or B. So their child Griet (deep red, RR/RY) must be
+        RR.
+      * Floris (deep yellow, YY) can pass on only Y, and Griet (deep red, RR) can
+        pass on only R. So their child bulb 1 must be RY.
+      * Floris (deep yellow, DD) can pass on only D, and Griet (deep red, DD) can
+        pass on only D. So their child bulb 1 must be DD.
+    """
+
+  spring = on_one_line(session.ask("choose 1"))
+  expect spring.contains("Well reasoned! The clerk's records read:")
+  expect spring.contains("go home with 1,100 guilders. You took 2 hints and")
+}
+
+const bulb_3_steps = """
+    * Floris (deep yellow, YY) can pass on only Y, and Hugo (deep blue, BB/BY)
+      can pass on only B or Y. So their child bulb 3 must be BY or YY.
+  """
+
+test "a bulb is ruled out by one pair" {
+  var session = seed_32()
+  _ = session.ask("buy Hugo")
+  expect session.ask("why 3")
+    == "Your records prove that bulb 3 won't bloom deep red.\n{bulb_3_steps}"
+}
