@@ -52,11 +52,42 @@ pub fn pairs_noted(pairs: [Text], marks: [Text]) -> List<Text> {
   }))
 }
 
-fn could_bloom(pair: Str, color: Str) -> Bool {
+pub fn could_bloom(pair: Str, color: Str) -> Bool {
   if hue_pairs.has(pair) {
     dye_pairs.any(dye => color_of(pair, dye) == color)
   } else {
     hue_pairs.any(hue => color_of(hue, pair) == color)
+  }
+}
+
+// Returns those of `pairs` that a plant's own record leaves it.
+pub fn pairs_by_color(entry: Entry, pairs: [Text]) -> List<Text> {
+  :seen(color) = entry.bloom else return pairs
+  pairs.filter(pair => could_bloom(pair, "{color}"))
+}
+
+// Returns what's left for each plant, after looking at a child and its parents at a time.
+pub fn pairs_by_steps(ledger: Ledger, pairs: [Text]) -> List<List<Text>> {
+  var left = ledger.entries.map(entry => pairs_by_color(entry, pairs))
+  loop {
+    before = copy left
+    for child, entry in ledger.entries {
+      parents = entry.parents else continue
+      var fits = List<List<Text>>()
+      for own in left[child] {
+        for hers in left[parents.mother] {
+          for his in left[parents.father] {
+            if is_child(own, hers, his) { fits.push([own, hers, his]) }
+          }
+        }
+      }
+
+      for role, plant in [child, parents.mother, parents.father] {
+        left[plant].retain(pair => fits.any(family => family[role] == pair))
+      }
+    }
+
+    if left == before { return left }
   }
 }
 

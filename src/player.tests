@@ -6,7 +6,7 @@ import ./garden { pick }
 import ./ledger { Ledger }
 import ./model
 import ./puzzle { Puzzle }
-import ./reader { around, plant_named }
+import ./reader { around, is_open, plant_named }
 import ./search
 import ./session { Session }
 
@@ -158,10 +158,6 @@ fn Player.check(edit self) {
   }
 
   expect reviewed.size == @marks.size
-}
-
-fn is_open(held: Ledger, plant: Size, pair: Str) -> Bool {
-  not reader.is_certain(held, plant, model.pairs_like(pair).filter(other => other != pair))
 }
 
 fn Player.hint(edit self) {

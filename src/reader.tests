@@ -6,7 +6,11 @@ import ./model
 import ./search
 
 // A plant as a sentence presents it, with the pairs that the sentence leaves it.
-data Mention { plant: Size, pairs: List<Text> }
+pub data Mention { plant: Size, pairs: List<Text> }
+
+pub fn Mention.admits(self, pairs: [Text]) -> Bool { pairs.all(pair => @pairs.has(pair)) }
+
+pub data Reasoning { premises: List<Mention>, conclusion: Mention }
 
 pub fn plant_named(ledger: Ledger, name: Str) -> Size {
   for plant in 0..ledger.entries.size {
@@ -19,6 +23,10 @@ pub fn plant_named(ledger: Ledger, name: Str) -> Size {
 pub fn is_certain(held: Ledger, plant: Size, letters: [Text]) -> Bool {
   pairs = Pair.all.filter(pair => letters.has(pair.letters()))
   search.exception_to(held, Fact { plant, trait: pairs[0].trait(), pairs }) is none
+}
+
+pub fn is_open(held: Ledger, plant: Size, pair: Str) -> Bool {
+  not is_certain(held, plant, model.pairs_like(pair).filter(other => other != pair))
 }
 
 // Returns the words before and after `middle`.
@@ -57,8 +65,8 @@ fn are_parents(held: Ledger, child: Size, named: [Size]) -> Bool {
   named.all(plant => parents.has(plant)) and Set.of(named).size == named.size
 }
 
-// Each of these two returns the plant that the argument is about, and the pairs that it leaves.
-fn read_from_parents(held: Ledger, grounds: Str, subject: Str, all_pairs: [Text]) -> Mention {
+// Each of these two returns the facts that the argument cites, and what follows from them.
+fn read_from_parents(held: Ledger, grounds: Str, subject: Str, all_pairs: [Text]) -> Reasoning {
   parents = grounds.split_text(", and ").map(words => giver(held, words, all_pairs))
   (whose, who) = around(subject, " child ")
   child = mention(held, who, all_pairs)
@@ -70,10 +78,10 @@ fn read_from_parents(held: Ledger, grounds: Str, subject: Str, all_pairs: [Text]
     parents[0].pairs.any(one => others.any(other => model.is_child(own, one, other)))
   })
 
-  Mention { plant: child.plant, pairs }
+  Reasoning { premises: parents + [child], conclusion: Mention { plant: child.plant, pairs } }
 }
 
-fn read_from_child(held: Ledger, grounds: Str, subject: Str, all_pairs: [Text]) -> Mention {
+fn read_from_child(held: Ledger, grounds: Str, subject: Str, all_pairs: [Text]) -> Reasoning {
   trait = if all_pairs == model.hue_pairs { "hue" } else { "dye" }
   (who, sources) = around(grounds, " took one {trait} gene from ")
   child = mention(held, who, all_pairs)
@@ -87,23 +95,29 @@ fn read_from_child(held: Ledger, grounds: Str, subject: Str, all_pairs: [Text]) 
     child.pairs.any(childs => mates.any(other => model.is_child(childs, own, other)))
   })
 
-  Mention { plant: parents[0].plant, pairs }
+  Reasoning { premises: parents + [child], conclusion: Mention { plant: parents[0].plant, pairs } }
 }
 
 // Expects that every color in the explanation is on record, that every fact is certain, and that
-// the conclusion is just what follows from those. Returns the conclusion's plant and pairs.
-pub fn read_explanation(held: Ledger, words: Str) -> (Size, List<Text>) {
+// the conclusion is just what follows from those.
+pub fn read_step(held: Ledger, words: Str) -> Reasoning {
   (grounds, sentence) = around(words, ". So ")
   (subject, conclusion) = around(sentence.trim_suffix("."), " must ")
   pairs = model.pairs_meant(conclusion)
   all_pairs = model.pairs_like(pairs[0])
-  left = if grounds.contains(" took one ") {
+  step = if grounds.contains(" took one ") {
     read_from_child(held, grounds, subject, all_pairs)
   } else {
     read_from_parents(held, grounds, subject, all_pairs)
   }
 
-  expect left.pairs == pairs
-  expect is_certain(held, left.plant, pairs)
-  (left.plant, pairs)
+  expect step.conclusion.pairs == pairs
+  expect is_certain(held, step.conclusion.plant, pairs)
+  step
+}
+
+// Reads a step, and returns just its conclusion's plant and pairs.
+pub fn read_explanation(held: Ledger, words: Str) -> (Size, List<Text>) {
+  step = read_step(held, words)
+  (step.conclusion.plant, step.conclusion.pairs)
 }

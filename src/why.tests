@@ -1,5 +1,7 @@
-import ./dealer
+import ./dealer { Level }
+import ./model
 import ./session { Session }
+import ./skeptic
 
 // In this puzzle, Dirk's record is lost. Griet's proves bulb 1, and Hugo's rules out the others.
 fn seed_32() -> Session { Session(dealer.deal(:apprentice, 32)) }
@@ -137,4 +139,51 @@ test "a bulb is ruled out by one pair" {
   _ = session.ask("buy Hugo")
   expect session.ask("why 3")
     == "Your records prove that bulb 3 won't bloom deep red.\n{bulb_3_steps}"
+}
+
+// Asks about each mark for every plant, before and after buying all the records.
+fn ask_of_every_plant(level: Level, seed: Int, words: [Text]) {
+  puzzle = dealer.deal(level, seed)
+  for held in [puzzle.opening, puzzle.complete] {
+    var session = Session(copy puzzle)
+    for plant, entry in held.entries {
+      if entry != puzzle.opening.entries[plant] { _ = session.ask("buy {held.name(plant)}") }
+    }
+
+    for plant in 0..held.entries.size {
+      for word in words {
+        reply = session.ask("why {held.name(plant)} {word}")
+        skeptic.read_about_mark(held, plant, model.pairs_meant(word), reply)
+      }
+    }
+  }
+}
+
+test "every mark that can be made gets a sound reason" {
+  all_pairs = each(model.hue_pairs, model.dye_pairs)
+  var choices: List<List<Text>> = [[]]
+  for pair in all_pairs { choices.append(choices.map(chosen => chosen + [pair])) }
+  ask_of_every_plant(:apprentice, each(3, 32), choices[1..].map(pairs => pairs.join("/")))
+}
+
+test "and so do the usual marks at each level" {
+  set_time_limit(120s)
+  others: List<Text> = ["R?", "B?", "Y?", "RR/RY", "BB/BY"]
+  ask_of_every_plant(each(Level.all), each(4..7), model.hue_pairs + model.dye_pairs + others)
+}
+
+test "whichever records are held, every bulb gets a sound reason" {
+  set_time_limit(120s)
+  puzzle = dealer.deal(each(Level.all), each(3..6))
+  var choices: List<List<Size>> = [[]]
+  for plant in puzzle.opening.plants_marked(:withheld) {
+    choices.append(choices.map(chosen => chosen + [plant]))
+  }
+
+  for records in choices {
+    held = puzzle.with_records(copy puzzle.opening, records)
+    for bulb in held.bulbs() {
+      skeptic.read_about_bulb(held, bulb, "{puzzle.prize}", about_bulb(held, bulb, puzzle.prize))
+    }
+  }
 }
