@@ -5,16 +5,18 @@ import ./game { Game, Verdict, bulb_price }
 import ./ledger { Ledger }
 import ./pages { wrap }
 import ./paint
+import ./reasons
+import ./why
 
 pub fn tell(game: Game, chosen: Size, hints: Int, support: ColorSupport) -> Text {
   verdict = game.verdict(chosen)
-  parts: List<Text> = [
+  var parts: List<Text> = [
     "You pay {bulb_price} guilders for {game.ledger.name(chosen)}. April comes, and the whole bed blooms.",
     blooms(game, chosen, support),
     wrap(judgment(game, chosen, verdict)),
-    solution(game),
-    wrap(accounts(game, verdict, hints)),
   ]
+  if lesson(game, chosen) is some(text) { parts.push(text) }
+  parts.append([solution(game), wrap(accounts(game, verdict, hints))])
   parts.join("\n\n")
 }
 
@@ -33,6 +35,20 @@ fn judgment(game: Game, chosen: Size, verdict: Verdict) -> Text {
         + "that prove its color, and yours left room for {other}."
     :lucky(other) => "Yours is {color}, but that was luck: it could have been {other}."
     :wrong => "Yours is {color}, not {game.puzzle.prize}. It will fetch the price of an onion."
+  }
+}
+
+// Shows where the choice went wrong, or might have. Returns none if it was proved.
+fn lesson(game: Game, chosen: Size) -> Text? {
+  claim (result is none) == game.ledger.guarantees(chosen, game.puzzle.prize)
+
+  (held, real, prize) = (game.ledger, game.puzzle.bed, game.puzzle.prize)
+  match reasons.for_bulb(held, chosen, prize) {
+    :certain(_) => none
+    :ruled_out(grounds) => "Your records had ruled it out:\n{why.explain(held, grounds)}"
+    :possible(bed) if real[chosen].color() == prize =>
+      "It could have been like this:\n{why.failing_garden(held, bed, chosen, prize)}"
+    :possible(_) => "This is how it really was:\n{why.failing_garden(held, real, chosen, prize)}"
   }
 }
 

@@ -9,6 +9,8 @@ import ./puzzle { Puzzle }
 import ./reader { around, is_open, plant_named }
 import ./search
 import ./session { Session }
+import ./skeptic
+import ./why
 
 type Player {
   puzzle: Puzzle,
@@ -211,13 +213,14 @@ fn Player.learn(edit self, plant: Size, take pairs: List<Text>, aside: Str) {
 
 // The game that ends is a copy, so the caller can play on.
 fn Player.choose(take self, bulb: Size) {
-  [payment, bed, judgment, solution, accounts] = @ask("choose {@held.name(bulb)}")
-      .split_text("\n\n")
-      .map(part => copy part)
-    else panic("an ending has five parts")
+  var parts = @ask("choose {@held.name(bulb)}").split_text("\n\n").map(part => copy part)
+  lesson = parts[3..parts.size - 2].join("\n\n")
+  parts.remove_range(3, parts.size - 2)
+  [payment, bed, judgment, solution, accounts] = parts else panic("an ending has five other parts")
   expect payment.starts_with("You pay 200 guilders for {@held.name(bulb)}.") and @session.is_over
   @read_bed(bed, bulb)
   price = @read_judgment(on_one_line(judgment), bulb)
+  @read_lesson(lesson, on_one_line(judgment), bulb, price)
   @read_solution(solution)
   @read_accounts(on_one_line(accounts), price)
 }
@@ -259,6 +262,27 @@ fn Player.read_judgment(self, words: Str, bulb: Size) -> Int {
 
   expect others.any(other => words == "{start} {other}.")
   500
+}
+
+fn Player.read_lesson(self, lesson: Str, judgment: Str, bulb: Size, price: Int) {
+  reply = why.about_bulb(@held, bulb, @puzzle.prize)
+  skeptic.read_about_bulb(@held, bulb, @real_color(@puzzle.answer), reply)
+  (verdict, reason) = around(reply, ".\n")
+  if price == 1000 {
+    expect lesson.is_empty() and verdict.contains("will bloom")
+  } else if price == 500 {
+    expect lesson == "It could have been like this:\n{around(reason, "\n").1}"
+    expect judgment.ends_with(" {around(on_one_line(verdict), "leave room for ").1}.")
+  } else if verdict.contains("won't bloom") {
+    expect lesson == "Your records had ruled it out:\n{reason}"
+  } else {
+    (heading, table) = around(lesson, "\n")
+    expect heading == "This is how it really was:"
+    for plant, pairs in skeptic.read_table(@held, bulb, table) {
+      if @held.entries[plant].bloom == :unflowered and plant != bulb { continue }
+      expect pairs == [@puzzle.bed[plant].hue.letters(), @puzzle.bed[plant].dye.letters()]
+    }
+  }
 }
 
 // Returns the opening ledger with these records, as the real plants give them.

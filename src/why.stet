@@ -36,13 +36,13 @@ pub fn about_bulb(ledger: Ledger, bulb: Size, prize: Color) -> Text {
   "{wrap(line)}\n{reason}"
 }
 
-fn failing_garden(ledger: Ledger, bed: [Genome], bulb: Size, prize: Color) -> Text {
+pub fn failing_garden(ledger: Ledger, bed: [Genome], bulb: Size, prize: Color) -> Text {
   proved require bulb < bed.size and ledger.allows(bed) and bed[bulb].color() != prize
 
   pages.garden(ledger, bed, bulb, Trait.all)
 }
 
-fn explain(ledger: Ledger, grounds: Grounds) -> Text {
+pub fn explain(ledger: Ledger, grounds: Grounds) -> Text {
   proved require grounds.is_certain(ledger)
 
   match grounds {

@@ -1,5 +1,6 @@
 import ./dealer { Level }
 import ./model
+import ./reader { around }
 import ./session { Session }
 import ./skeptic
 
@@ -134,11 +135,34 @@ const bulb_3_steps = """
       can pass on only B or Y. So their child bulb 3 must be BY or YY.
   """
 
-test "a bulb is ruled out by one pair" {
+test "a bulb is ruled out by one pair, and the ending gives the same reason" {
   var session = seed_32()
   _ = session.ask("buy Hugo")
   expect session.ask("why 3")
     == "Your records prove that bulb 3 won't bloom deep red.\n{bulb_3_steps}"
+
+  spring = session.ask("choose 3")
+  expect spring.contains("onion.\n\nYour records had ruled it out:\n{bulb_3_steps}\n\nThe clerk's")
+  expect on_one_line(spring).contains("go home with 101 guilders. You took 1 hint and")
+}
+
+test "an unproved bulb that blooms prized is shown the garden in which it doesn't" {
+  var session = seed_32()
+  expect session.ask("choose 1")
+    .contains("room for deep blue.\n\nIt could have been like this:\n{bulb_1_blue}\n\nThe clerk's")
+}
+
+test "a wrong bulb that the records allowed is shown the real genes" {
+  var session = seed_32()
+  spring = session.ask("choose 2")
+  expect on_one_line(spring).contains("You took 0 hints and")
+  table = around(around(spring, "onion.\n\nThis is how it really was:\n").1, "\n\nThe clerk's").0
+  rows = table.lines().map(row => on_one_line(row))
+  expect rows.count(row => not row.is_empty()) == 11
+  expect rows.has("Elsje Cato x Dirk (record for sale) YY DW")
+  expect rows.has("Griet Bram x Anna (record for sale) RR DD")
+  expect rows.has("Hugo Bram x Anna (record for sale) BB DD")
+  expect rows.last_items(2) == ["", "bulb 2 Elsje x Hugo (unflowered) BY DW"]
 }
 
 // Asks about each mark for every plant, before and after buying all the records.
