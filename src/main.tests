@@ -71,7 +71,7 @@ fn read_tints(screen: Str) -> (Text, Text) {
 test "a terminal shows each color's name in that color, unless NO_COLOR is set" with scenarios {
   no_color = each("", "1")
   scenarios.run(main, autostart: false, settings: ["TERM=xterm", "NO_COLOR={no_color}"], () => {
-    moves = "hint\nhint\nshow 1\nchoose 1\n"
+    moves = "hint\nhint\nshow 1\nwhy 1\nwhy 2\nwhy ida r d\nchoose 1\n"
     for seed in 0..8 {
       piped = run_command("--seed {seed}", input: moves).stdout
       game = start_command("--seed {seed}", piped_input: moves.bytes, has_terminal: true)

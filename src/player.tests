@@ -162,6 +162,29 @@ fn Player.check(edit self) {
   expect reviewed.size == @marks.size
 }
 
+fn Player.why_mark(edit self, plant: Size, mark: Str) {
+  reply = @ask("why {@held.name(plant)} {mark}")
+  skeptic.read_about_mark(@held, plant, model.pairs_meant(mark), reply)
+  @advice.add(reply)
+}
+
+fn Player.why_plant(edit self, plant: Size) {
+  name = @held.name(plant)
+  reply = @ask("why {name}")
+  penciled = ["hue", "dye"].filter_map(trait => @marks.get((plant, trait))?.join("/"))
+  if @held.bulbs().has(plant) {
+    skeptic.read_about_bulb(@held, plant, @real_color(@puzzle.answer), reply)
+  } else if penciled.is_empty() {
+    expect reply == "Name a plant and its genes, as in: why Anna RB D?"
+    return
+  } else {
+    var aside = copy self
+    expect reply == penciled.map(mark => aside.ask("why {name} {mark}")).join("\n\n")
+  }
+
+  @advice.add(reply)
+}
+
 fn Player.hint(edit self) {
   reply = on_one_line(@ask("hint"))
   @advice.add(reply)
@@ -361,6 +384,11 @@ fn Player.move(edit self, edit rng: Rng) {
   }
 }
 
+fn Player.wonder(edit self, edit rng: Rng) {
+  @why_mark(rng.below(@held.entries.size), pick(edit rng, scribbles))
+  @why_plant(rng.below(@held.entries.size))
+}
+
 fn Player.read_opening(self) {
   (introduction, table) = around(@session.opening(), "PLANT")
   @expect_ledger(around(table, "\n\nType show").0)
@@ -376,8 +404,13 @@ fn Player.read_opening(self) {
 
 fn play(level: Level, seed: Int) {
   var player = Player(dealer.deal(level, seed)), rng = random.new(seed)
+  var questions = random.stream(seed, 1)
   player.read_opening()
-  for _ in 0..60 { player.move(edit rng) }
+  for turn in 0..60 {
+    player.move(edit rng)
+    if turn % 4 == 0 { player.wonder(edit questions) }
+  }
+
   for bulb in player.held.bulbs() { player.choose(bulb) }
 
   // Random purchases seldom get as far as the proof, so buy the rest and hear the hints out.

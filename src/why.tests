@@ -211,3 +211,14 @@ test "whichever records are held, every bulb gets a sound reason" {
     }
   }
 }
+
+test "asking why doesn't change which hints come" {
+  var asked = seed_32(), plain = seed_32()
+  for line in ["hint", "buy Griet", "hint", "hint", "hint", "hint", "check"] {
+    for question in ["why Griet RR", "why 1 RY DD", "why 1", "why Griet"] {
+      _ = asked.ask(question)
+    }
+
+    expect asked.ask(line) == plain.ask(line)
+  }
+}
