@@ -21,7 +21,7 @@ pub type Command =
 // A line that can't be obeyed, and what to tell the player.
 pub data Mistake { message: Text }
 
-pub const reminder = "Type show NAME, note NAME GENES, buy NAME, hint, choose NUMBER or help."
+pub const reminder = "Type show NAME, note NAME GENES, buy NAME, hint, why, choose NUMBER or help."
 
 pub const why_usage = "Name a plant and its genes, as in: why Anna RB D?"
 
@@ -31,6 +31,9 @@ pub const help = """
   note NAME MARKS   pencil in what a plant must carry, as in: note Anna RB D?
   erase NAME        rub out a plant's marks
   check             ask which marks are certain (counts as a hint)
+  why NAME MARKS    ask why marks are certain or not (counts as a hint)
+  why NAME          the same, for the plant's penciled marks
+  why NUMBER        the same, for whether that bulb will have the prized color
   hint              have the next step explained and penciled in
   buy NAME          pay for a missing record
   choose NUMBER     buy that bulb, and watch the whole bed bloom

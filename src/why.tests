@@ -222,3 +222,11 @@ test "asking why doesn't change which hints come" {
     expect asked.ask(line) == plain.ask(line)
   }
 }
+
+test "the opening and the help tell of why" {
+  var session = seed_32()
+  expect session.opening().ends_with("hint, why, choose NUMBER or help.")
+  help = session.ask("help")
+  expect help.lines().any(line => line.starts_with("why ") and line.ends_with("(counts as a hint)"))
+  expect "{session.opening()}\n{help}".lines().all(line => line.size <= 80)
+}

@@ -18,6 +18,16 @@ for level in apprentice journeyman master; do
 
     # Every hint passes the check, and every line fits a terminal.
     if grep -E 'not certain|rule that out|.{81}' out; then exit 1; fi
+
+    # Ask why of every plant and bulb, and then guess. Those lines fit too.
+    play < /dev/null | awk '
+      /^bulb [0-9]/ { print "why", $2; print "why", $2, "RR/RB/RY/BB/BY DD"; next }
+      / x |  -  / { print "why", $1, "RR/RB/RY/BB/BY DD" }
+      END { print "choose 1" }' > moves
+    play < moves > out
+    grep -q 'One way that it could be' out
+    grep -qE '^(It could have been like this|Your records had ruled it out|This is how it really was):' out
+    if grep -E 'no such plant|.{81}' out; then exit 1; fi
   done
 done
 
