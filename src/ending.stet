@@ -52,6 +52,21 @@ fn lesson(game: Game, chosen: Size) -> Text? {
   }
 }
 
+// The judgment never contradicts `why`, and they name the same other color.
+pub proof fn judgment_agrees_with_why(game: Game, bulb: Size) {
+  require bulb < game.ledger.entries.size
+
+  claim if reasons.for_bulb(game.ledger, bulb, game.puzzle.prize) returns answer
+      and game.verdict(bulb) returns verdict {
+    match verdict {
+      :proved => answer is :certain(_)
+      :unproved_answer(other) | :lucky(other) =>
+        answer is :possible(bed) and bed[bulb].color() == other
+      :wrong => answer is :ruled_out(_) | :possible(_)
+    }
+  }
+}
+
 fn solution(game: Game) -> Text {
   complete = game.puzzle.complete
   records = game.puzzle.opening.plants_marked(:withheld)

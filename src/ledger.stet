@@ -88,6 +88,16 @@ pub spec fn Ledger.could_bloom(self, plant: Size, color: Color) -> Bool {
   any genome: Genome { @leaves_open(plant, genome) and genome.color() == color }
 }
 
+// The hues of one bed that the records allow can go with the dyes of another.
+pub proof fn traits_combine(ledger: Ledger, hues: [Genome], dyes: [Genome], plant: Size) {
+  require ledger.allows(hues) and ledger.allows(dyes) and plant < hues.size
+
+  claim ledger.leaves_open(plant, Genome { hue: hues[plant].hue, dye: dyes[plant].dye })
+
+  spec bed = List.filled_by(hues.size, at => Genome { hue: hues[at].hue, dye: dyes[at].dye })
+  prove ledger.allows(bed)
+}
+
 pub fn Ledger.agrees_with(self, bed: [Genome]) -> Bool {
   claim result == @allows(bed)
 

@@ -3,7 +3,7 @@
 import ./argument
 import ./deduction { Step }
 import ./genes { Color, Genome }
-import ./ledger { Fact, Ledger, facts_for_color }
+import ./ledger { Fact, Ledger, facts_for_color, traits_combine }
 import ./search
 
 // Why a fact is certain.
@@ -80,6 +80,7 @@ pub fn for_bulb(ledger: Ledger, bulb: Size, prize: Color) -> Answer {
 
   claim (result is :certain(_)) == ledger.guarantees(bulb, prize)
   claim if result is :ruled_out(_) { not ledger.could_bloom(bulb, prize) }
+  claim if result is :possible(_) { ledger.could_bloom(bulb, prize) }
   claim match result {
     :certain(grounds) | :ruled_out(grounds) => grounds.is_certain(ledger)
     :possible(bed) => ledger.allows(bed) and bed[bulb].color() != prize
@@ -91,8 +92,9 @@ pub fn for_bulb(ledger: Ledger, bulb: Size, prize: Color) -> Answer {
   // The two pairs are inherited apart, so a color is ruled out only if one of its pairs is.
   wrong_hue = Fact { plant: bulb, trait: :hue, pairs: prize.pairs(:hue) }.opposite()
   wrong_dye = Fact { plant: bulb, trait: :dye, pairs: prize.pairs(:dye) }.opposite()
-  if search.exception_to(ledger, wrong_hue) is not none
-      and search.exception_to(ledger, wrong_dye) is not none {
+  if search.exception_to(ledger, wrong_hue) is some(hues)
+      and search.exception_to(ledger, wrong_dye) is some(dyes) {
+    proof traits_combine(ledger, hues, dyes, bulb)
     return :possible(bed)
   }
 

@@ -2,6 +2,7 @@
 import ./argument
 import ./genes { Color, Genome, Trait }
 import ./ledger { Fact, Ledger }
+import ./notebook { standing }
 import ./pages { wrap }
 import ./reasons { Grounds }
 
@@ -18,6 +19,20 @@ fn about_mark(ledger: Ledger, mark: Fact) -> Text {
   }
 
   "{wrap(pages.review_line(ledger, mark))}\n{reason}"
+}
+
+// The reason backs up check's line above it, and a garden has the very pair that the line names.
+pub proof fn reason_agrees_with_check(ledger: Ledger, mark: Fact) {
+  require mark.plant < ledger.entries.size
+
+  claim if reasons.for_mark(ledger, mark) returns answer
+      and standing(ledger, mark) returns checked {
+    match answer {
+      :certain(_) => checked == :certain
+      :ruled_out(_) => checked == :impossible
+      :possible(bed) => checked == :guess(bed[mark.plant].pair(mark.trait))
+    }
+  }
 }
 
 pub fn about_bulb(ledger: Ledger, bulb: Size, prize: Color) -> Text {
