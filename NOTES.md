@@ -1,7 +1,7 @@
 # Notes
 
 ## Open questions
-None.
+- What should a sixth new hint do? Each new hint is meant to cost 10 guilders, but the purse has only 50 to spare, so a sixth fee would break rule 5. For now the rule wins: after five fees, hints are still given, and are free, though the opening says "Each new hint costs 10 guilders." Following the hints above apprentice always takes more than five. To charge for them all, rule 5 has to give way, or the purse has to start fuller. Or the sixth could be refused.
 
 ## Rules that must always hold
 1. Every plant has exactly one gene of each pair from each parent.
@@ -17,16 +17,20 @@ None.
 11. Whatever `why` presents as certain follows from the records that I hold, and it never disagrees with `check` or the ending.
 12. Every garden that I'm shown could be true by my records, and does show my mark or my bulb failing.
 13. `why` tells me nothing of hidden genes or unpaid records, even by its choice of steps or garden.
+14. I never pay twice for the same hint, or pay for one that I don't get.
+15. What I go home with is my starting purse, less all that I was told I paid, plus what my tulip sold for.
 
 ## Other rules
 - A record is the color of one plant that has bloomed. Some are for sale, and some are lost for good. Parents are always known.
 - Every puzzle needs at least one record bought, and any records that prove the bulb do so by looking at a child and its two parents at a time. White is never the prize.
 - Above apprentice, the proof has a step from a child up to its parent, and another bulb's parents have the same colors as the answer's.
-- The purse starts with just enough for every record and a bulb, so the challenge is to spend little.
+- The purse starts with enough for every record and a bulb, and 50 guilders more, so the challenge is to spend little.
 - Records cost 20, 40, 60 guilders and so on, and any bulb costs 200. A prized tulip sells for 1,000 if the records held prove it, and for 500 if they don't, even if it was found by ruling out the other bulbs. Any other sells for 1.
 - The opening warns that a lucky guess gets half, and so does ruling out the other bulbs. If the certain bulb is chosen without proof, the ending says what the buyer pays for, and names a color that the records left room for.
 - The bed isn't rigged: a bulb that wasn't guaranteed may bloom in the prized color, and the ending calls that luck.
-- Hints, `check` and `why` cost no money, but the ending counts them. The same whole reply again counts once, and a refusal doesn't count.
+- Each new `hint` costs 10 guilders, and ends with a receipt that gives what's left. It doesn't raise the next record's fee. A hint that was already given in the same words is free, and has no receipt. Its "(Penciled in ...)" line is no part of those words. A step that only `why` has shown is still a new hint.
+- A new hint is also free, with no receipt, if its fee would leave too little for the remaining records and a bulb. That's so from the sixth on, whichever records were bought.
+- `check` and `why` are free, but the ending counts them with the hints, paid or not. The same words again count once, and a refusal doesn't count. If hints cost anything, the ending's last sentence gives the total.
 - `why` reads names and marks as `note` does, and a name alone stands for its penciled marks. For each pair, hue first, it prints `check`'s line, wrapped if it's long, and then the reason. A blank line parts the two pairs. It changes no mark, and doesn't affect the next hint.
 - `why` with just a bulb asks about the prize, whatever is penciled. To rule a bulb out, it explains one pair: hue if steps can do it, else dye.
 - The reason for what's certain or ruled out is the first of these that applies: the mark admits every pair, the plant's own color settles it, steps show it, or no simple steps do. Each step uses only colors on record and earlier steps, and gives the result or is used by a later one.
