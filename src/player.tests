@@ -187,7 +187,7 @@ fn Player.why_plant(edit self, plant: Size) {
 
 fn Player.hint(edit self) {
   reply = on_one_line(@ask("hint"))
-  @advice.add(reply)
+  @advice.add(reply.cut_text(" (Penciled in").0)
   if reply.strip_prefix("The clerk whispers that ") is some(rest) {
     plant = plant_named(@held, rest.trim_suffix("'s record is worth its fee."))
     expect @held.entries[plant].bloom == :withheld

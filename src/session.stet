@@ -7,7 +7,7 @@ import ./commands { Command }
 import ./deduction { Step }
 import ./ending
 import ./game { Game }
-import ./hints
+import ./hints { Hint }
 import ./ledger { Fact }
 import ./marks
 import ./notebook { Notebook }
@@ -59,10 +59,7 @@ fn Session.obey(edit self, command: Command) -> Text {
     :why_marks(facts) => @explain_marks(facts)
     :why_penciled(plant) => @explain_marks(@notebook.about(plant))
     :why_bulb(bulb) => @advise(why.about_bulb(@game.ledger, bulb, @game.puzzle.prize))
-    :hint => {
-      hint = @hint()
-      @advise(pages.wrap(hint))
-    }
+    :hint => @hint()
     :buy(plant) => @buy(plant)
     :choose(bulb) => {
       @is_over = true
@@ -104,16 +101,25 @@ fn Session.explain_marks(edit self, facts: [Fact]) -> Text {
 }
 
 fn Session.hint(edit self) -> Text {
-  match hints.next(@game, @notebook) {
-    :step(step) => @teach(step)
+  hint = hints.next(@game, @notebook)
+  var reply = @advise(@hint_words(hint))
+  if hint is :step(step) { reply.add("\n{@pencil_in(step)}") }
+  reply
+}
+
+fn Session.hint_words(self, hint: Hint) -> Text {
+  proved require if hint is :step(step) { step.is_certain(@game.ledger) }
+
+  pages.wrap(match hint {
+    :step(step) => argument.explain(@game.ledger, step)
     :record(plant) =>
       "The clerk whispers that {@game.ledger.name(plant)}'s record is worth its fee."
     :bulb(bulb) =>
       "Your records prove that {@game.ledger.name(bulb)} will bloom {@game.puzzle.prize}."
-  }
+  })
 }
 
-fn Session.teach(edit self, step: Step) -> Text {
+fn Session.pencil_in(edit self, step: Step) -> Text {
   proved require step.is_certain(@game.ledger)
 
   claim @notebook.get(step.after.plant, step.after.trait) is some(mark)
@@ -121,7 +127,7 @@ fn Session.teach(edit self, step: Step) -> Text {
 
   replaced = @notebook.learn(@game.ledger, step.after)
   aside = replaced.map(mark => " over your {marks.write(mark)}, which wasn't certain") else ""
-  "{argument.explain(@game.ledger, step)}\n(Penciled in{aside}.)"
+  "(Penciled in{aside}.)"
 }
 
 fn Session.buy(edit self, plant: Size) -> Text {

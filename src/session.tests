@@ -184,6 +184,11 @@ test "a hint that is only repeated counts once" {
   expect said(["hint", "hint", "buy b", "hint", "choose 1"]).contains("You took 2 hints")
 }
 
+test "a step counts once, whatever it was penciled in over" {
+  expect said(["buy b", "note c ry", "hint", "erase c", "hint", "note c bb", "hint", "choose 1"])
+    .contains("You took 1 hint ")
+}
+
 // Does as the hints say, and returns the ending.
 fn follow_hints(edit session: Session) -> Text {
   for _ in 0..100 {
