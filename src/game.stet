@@ -8,6 +8,9 @@ import ./search
 pub const bulb_price = 200
 const fee_step = 20
 
+// What the purse starts with, beyond the price of every record and a bulb.
+const hint_allowance = 50
+
 // The gap between these is more than all the fees at any level, so a guess never beats a proof.
 pub const proved_value = 1000
 const unproved_value = 500
@@ -46,7 +49,8 @@ pub fn Game.purse(self) -> Int {
   // However many records are bought, there's enough left for a bulb.
   claim result >= bulb_price
 
-  bulb_price + total_fees(records_for_sale(@puzzle.opening)) - total_fees(@records_bought())
+  start = bulb_price + total_fees(records_for_sale(@puzzle.opening)) + hint_allowance
+  start - total_fees(@records_bought())
 }
 
 pub type Refusal = already_known(Color) | lost | unflowered

@@ -2,13 +2,13 @@ import ./dealer { Level }
 import ./genes { Genome }
 import ./samples { bed_with, purple_family, purple_puzzle }
 
-test "fees rise, and all the records leave just the price of a bulb" {
+test "fees rise, and all the records leave the price of a bulb and 50 guilders" {
   var game = Game(purple_puzzle())
-  expect game.purse() == 260
+  expect game.purse() == 310
   expect game.buy(3) == :deep(:blue)
-  expect game.purse() == 240
+  expect game.purse() == 290
   expect game.buy(1) == :pale(:purple)
-  expect game.purse() == 200
+  expect game.purse() == 250
   expect game.ledger == game.puzzle.complete
 }
 
@@ -17,7 +17,7 @@ test "a record is paid for once, and one that can't be had is free" {
   _ = game.buy(3)
   expect game.buy(3) fails :already_known(_)
   expect game.buy(4) fails :unflowered
-  expect game.purse() == 240
+  expect game.purse() == 290
 }
 
 test "a choice is judged by the records that the player holds" {

@@ -24,7 +24,7 @@ type Player {
 
 fn Player.new(take puzzle: Puzzle) -> Player {
   records = puzzle.opening.plants_marked(:withheld).size
-  purse = 200 + List.filled_by(records, bought => 20 * (bought + 1)).sum()
+  purse = 200 + List.filled_by(records, bought => 20 * (bought + 1)).sum() + 50
   Player { session: Session(copy puzzle), held: puzzle.opening, purse, puzzle }
 }
 

@@ -22,7 +22,7 @@ test "a bought record goes into the ledger" {
     bulb 1  Cato x Dirk  (unflowered)
     bulb 2  Anna x Bram  (unflowered)
 
-    Prized: deep purple. Purse: 240 guilders. Next record: 40.
+    Prized: deep purple. Purse: 290 guilders. Next record: 40.
     """
 }
 
@@ -60,12 +60,12 @@ test "a mistake is explained, and changes nothing" {
 test "the ending tells proof from guesswork, and settles the accounts" {
   proved = said(["buy b", "buy d", "choose bulb 1"])
   expect proved.contains("as your records proved")
-    and proved.contains("go home with 1,000 guilders")
+    and proved.contains("go home with 1,050 guilders")
   guessed = said(["choose 1"])
-  expect guessed.contains("yours left room for") and guessed.contains("go home with 560 guilders")
+  expect guessed.contains("yours left room for") and guessed.contains("go home with 610 guilders")
   wrong = said(["choose 2"])
   expect wrong.contains("Yours is deep blue, not deep purple")
-    and wrong.contains("go home with 61 guilders")
+    and wrong.contains("go home with 111 guilders")
   expect wrong.contains("With them, bulb 1 was certain")
 }
 
@@ -82,6 +82,13 @@ fn seed_32() -> Session { Session(dealer.deal(:apprentice, 32)) }
 fn on_one_line(text: Str) -> Text { text.words().list().join(" ") }
 
 fn Session.answer(edit self, line: Str) -> Text { on_one_line(@reply(line) else panic("no reply")) }
+
+test "each level has its own starting purse" {
+  (level, purse) = each((Level.apprentice, 370), (Level.journeyman, 450), (Level.master, 670))
+  expect Session(dealer.deal(level, 32))
+    .opening()
+    .contains("Purse: {purse} guilders. Next record: 20.")
+}
 
 test "a bare letter given twice is a pair" {
   var session = seed_32()
@@ -117,7 +124,7 @@ test "ruling out the other bulbs pays half, as a guess does, and the opening say
   expect on_one_line(session.opening())
     .contains("A lucky guess gets half, and so does a bulb found only by ruling out the others.")
 
-  (buys_hugo, purse) = each((true, 600), (false, 620))
+  (buys_hugo, purse) = each((true, 650), (false, 670))
   if buys_hugo { _ = session.answer("buy Hugo") }
   spring = session.answer("choose 1")
   expect spring.contains(
@@ -135,7 +142,7 @@ test "a record that proves the bulb's own color pays in full" {
   expect spring.contains(
     "Yours is deep red, as your records proved that it had to be. Well reasoned!"
   )
-  expect spring.contains("You sell your tulip for 1,000 guilders, and go home with 1,100 guilders.")
+  expect spring.contains("You sell your tulip for 1,000 guilders, and go home with 1,150 guilders.")
 }
 
 test "show draws a plant's ancestors, and lists its children" {

@@ -37,7 +37,7 @@ test "steps explain each pair, hue first, and leave the marks and the purse alon
       * Bram (pale purple, RB) can pass on only R or B, and Anna (pale purple, RB)
         can pass on only R or B. So their child Ida (white) must lack Y.
     """
-  expect session.ask("ledger") == before and before.contains("Purse: 320 guilders.")
+  expect session.ask("ledger") == before and before.contains("Purse: 370 guilders.")
 }
 
 const dirk_yy = """
@@ -127,7 +127,7 @@ test "a bulb alone asks about the prize, whatever is penciled" {
 
   spring = on_one_line(session.ask("choose 1"))
   expect spring.contains("Well reasoned! The clerk's records read:")
-  expect spring.contains("go home with 1,100 guilders. You took 2 hints and")
+  expect spring.contains("go home with 1,150 guilders. You took 2 hints and")
 }
 
 const bulb_3_steps = """
@@ -143,7 +143,7 @@ test "a bulb is ruled out by one pair, and the ending gives the same reason" {
 
   spring = session.ask("choose 3")
   expect spring.contains("onion.\n\nYour records had ruled it out:\n{bulb_3_steps}\n\nThe clerk's")
-  expect on_one_line(spring).contains("go home with 101 guilders. You took 1 hint and")
+  expect on_one_line(spring).contains("go home with 151 guilders. You took 1 hint and")
 }
 
 test "an unproved bulb that blooms prized is shown the garden in which it doesn't" {
