@@ -1,4 +1,4 @@
-// The player's dealings: paying for records, and choosing a bulb.
+// The player's dealings: paying for records and hints, and choosing a bulb.
 import ./genes { Color }
 import ./ledger { Ledger }
 import ./puzzle { Puzzle }
@@ -7,6 +7,7 @@ import ./search
 // In guilders. Each record costs `fee_step` more than the one before.
 pub const bulb_price = 200
 const fee_step = 20
+pub const hint_fee = 10
 
 // What the purse starts with, beyond the price of every record and a bulb.
 const hint_allowance = 50
@@ -16,7 +17,11 @@ pub const proved_value = 1000
 const unproved_value = 500
 const common_value = 1
 
-pub type Game { pub readonly puzzle: Puzzle, pub readonly ledger: Ledger }
+pub type Game {
+  pub readonly puzzle: Puzzle,
+  pub readonly ledger: Ledger,
+  pub readonly spent_on_hints: Int = 0,
+}
   claim @ledger.entries.size == @puzzle.bed.size
   claim every plant, entry in @ledger.entries {
     entry == @puzzle.opening.entries[plant] or entry == @puzzle.complete.entries[plant]
@@ -26,6 +31,7 @@ pub type Game { pub readonly puzzle: Puzzle, pub readonly ledger: Ledger }
   // Buying them all gives the very ledger that guarantees exactly one bulb.
   claim if records_for_sale(@ledger) == 0 { @ledger == @puzzle.complete }
   claim records_for_sale(@ledger) <= records_for_sale(@puzzle.opening)
+  claim 0 <= @spent_on_hints <= hint_allowance
 
 pub fn Game.new(take puzzle: Puzzle) -> Game {
   claim result.ledger == result.puzzle.opening
@@ -46,11 +52,18 @@ pub fn Game.records_bought(self) -> Int {
 pub fn Game.next_fee(self) -> Int { fee_step * (@records_bought() + 1) }
 
 pub fn Game.purse(self) -> Int {
-  // However many records are bought, there's enough left for a bulb.
+  // However many records and hints are bought, there's enough left for a bulb.
   claim result >= bulb_price
 
   start = bulb_price + total_fees(records_for_sale(@puzzle.opening)) + hint_allowance
-  start - total_fees(@records_bought())
+  start - total_fees(@records_bought()) - @spent_on_hints
+}
+
+// Takes nothing, and returns false, if the fee would leave too little for every record and a bulb.
+pub fn Game.pay_for_hint(edit self) -> Bool {
+  if @spent_on_hints + hint_fee > hint_allowance { return false }
+  @spent_on_hints += hint_fee
+  true
 }
 
 pub type Refusal = already_known(Color) | lost | unflowered

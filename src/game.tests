@@ -20,6 +20,16 @@ test "a record is paid for once, and one that can't be had is free" {
   expect game.purse() == 290
 }
 
+test "hints are paid for only while that leaves enough for every record and a bulb" {
+  var game = Game(purple_puzzle())
+  for _ in 0..5 { expect game.pay_for_hint() }
+  expect not game.pay_for_hint()
+  _ = game.buy(3)
+  _ = game.buy(1)
+  expect not game.pay_for_hint()
+  expect game.purse() == 200
+}
+
 test "a choice is judged by the records that the player holds" {
   var game = Game(purple_puzzle())
   expect game.verdict(4) is :unproved_answer(_)
@@ -36,6 +46,6 @@ test "another bulb that happens to have the prized color is luck" {
   expect Game(puzzle).verdict(5) == :lucky(:deep(:red))
 }
 
-test "a proof with every record earns more than a guess with none" {
-  expect proved_value - total_fees(each(Level.all).records) > unproved_value
+test "a proof with every record and hint earns more than a guess with none" {
+  expect proved_value - total_fees(each(Level.all).records) - hint_allowance > unproved_value
 }

@@ -185,9 +185,27 @@ fn Player.why_plant(edit self, plant: Size) {
   @advice.add(reply)
 }
 
+// Returns the price of the records that are still for sale, and a bulb.
+fn Player.cost_of_the_rest(self) -> Int {
+  200 + List.filled_by(@held.plants_marked(:withheld).size, later => @fee + 20 * later).sum()
+}
+
+// Returns the reply without the receipt, if one was due.
+fn Player.pay_for_hint(edit self, reply: Str) -> Text {
+  (hint, receipt) = reply.cut_text("\nYou pay ")
+  is_new = @advice.add(hint.cut_text("\n(Penciled in").0)
+  if is_new and @purse - 10 >= @cost_of_the_rest() {
+    @purse -= 10
+    expect receipt == "10 guilders. Purse: {@purse} guilders."
+  } else {
+    expect receipt is none
+  }
+
+  hint
+}
+
 fn Player.hint(edit self) {
-  reply = on_one_line(@ask("hint"))
-  @advice.add(reply.cut_text(" (Penciled in").0)
+  reply = on_one_line(@pay_for_hint(@ask("hint")))
   if reply.strip_prefix("The clerk whispers that ") is some(rest) {
     plant = plant_named(@held, rest.trim_suffix("'s record is worth its fee."))
     expect @held.entries[plant].bloom == :withheld

@@ -6,7 +6,7 @@ import ./argument
 import ./commands { Command }
 import ./deduction { Step }
 import ./ending
-import ./game { Game }
+import ./game { Game, hint_fee }
 import ./hints { Hint }
 import ./ledger { Fact }
 import ./marks
@@ -20,7 +20,7 @@ pub type Session {
   game: Game,
   support: ColorSupport,
   notebook: Notebook = Notebook(),
-  advice: Set<Text> = Set(),  // The hints so far. Hearing one again doesn't count.
+  advice: Set<Text> = Set(),  // The hints so far. Hearing one again is free, and doesn't count.
   pub readonly is_over: Bool = false,
 }
 
@@ -102,9 +102,10 @@ fn Session.explain_marks(edit self, facts: [Fact]) -> Text {
 
 fn Session.hint(edit self) -> Text {
   hint = hints.next(@game, @notebook)
-  var reply = @advise(@hint_words(hint))
-  if hint is :step(step) { reply.add("\n{@pencil_in(step)}") }
-  reply
+  words = @hint_words(hint)
+  penciled = if hint is :step(step) { "\n{@pencil_in(step)}" } else { "" }
+  receipt = if @charge_for(words) is some(line) { "\n{line}" } else { "" }
+  "{words}{penciled}{receipt}"
 }
 
 fn Session.hint_words(self, hint: Hint) -> Text {
@@ -128,6 +129,13 @@ fn Session.pencil_in(edit self, step: Step) -> Text {
   replaced = @notebook.learn(@game.ledger, step.after)
   aside = replaced.map(mark => " over your {marks.write(mark)}, which wasn't certain") else ""
   "(Penciled in{aside}.)"
+}
+
+// Counts the hint, and returns its receipt, or none if it's free.
+fn Session.charge_for(edit self, words: Str) -> Text? {
+  is_new = @advice.add(words)
+  if not is_new or not @game.pay_for_hint() { return none }
+  "You pay {hint_fee} guilders. Purse: {@game.purse()} guilders."
 }
 
 fn Session.buy(edit self, plant: Size) -> Text {

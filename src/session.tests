@@ -176,15 +176,21 @@ test "check goes by the records held, and not by the real genes" {
 }
 
 test "a hint says nothing that depends on an unpaid record" {
-  expect said(["hint"]) == "The clerk whispers that Bram's record is worth its fee."
-  expect said(["buy b", "hint"]).ends_with("Cato (deep red, RR/RY) must be RR. (Penciled in.)")
+  expect said(["hint"])
+    == "The clerk whispers that Bram's record is worth its fee. "
+      + "You pay 10 guilders. Purse: 300 guilders."
+  expect said(["buy b", "hint"]).ends_with(
+    "Cato (deep red, RR/RY) must be RR. (Penciled in.) You pay 10 guilders. Purse: 280 guilders."
+  )
   expect said(["buy b", "hint", "hint"])
-    == "The clerk whispers that Dirk's record is worth its fee."
+    == "The clerk whispers that Dirk's record is worth its fee. "
+      + "You pay 10 guilders. Purse: 270 guilders."
 }
 
 test "a hint skips what the player has worked out, and corrects what they got wrong" {
   expect said(["buy b", "note c rr", "hint"]).contains("Dirk's record")
-  expect said(["buy b", "note c ry", "hint"]).ends_with("over your RY, which wasn't certain.)")
+  expect said(["buy b", "note c ry", "hint"])
+    .ends_with("over your RY, which wasn't certain.) You pay 10 guilders. Purse: 280 guilders.")
 }
 
 test "a hint that is only repeated counts once" {

@@ -1,0 +1,90 @@
+// What hints cost, as the player reads it.
+import ./dealer
+import ./session { Session }
+
+// In this puzzle, Griet's record proves bulb 1, in three steps.
+fn seed_32(lines: [Str] = []) -> Session {
+  var session = Session(dealer.deal(:apprentice, 32))
+  for line in lines { _ = session.ask(line) }
+  session
+}
+
+fn Session.ask(edit self, line: Str) -> Text { @reply(line) else panic("no reply") }
+
+fn on_one_line(text: Str) -> Text { text.words().list().join(" ") }
+
+fn receipt(purse: Int) -> Text { "You pay 10 guilders. Purse: {purse} guilders." }
+
+test "a hint is paid for once, and doesn't raise the next record's fee" {
+  var session = seed_32()
+  whisper = "The clerk whispers that Griet's record is worth its fee."
+  expect session.ask("hint") == "{whisper}\n{receipt(360)}"
+  expect session.ask("hint") == whisper
+
+  bought = session.ask("buy Griet")
+  expect bought.starts_with("You pay 20 guilders.")
+  expect bought.ends_with("Purse: 340 guilders. Next record: 40.")
+}
+
+test "each step is paid for, and so is the bulb's name" {
+  var session = seed_32(["hint", "buy Griet"])
+  for purse in [330, 320, 310] {
+    expect session.ask("hint").ends_with("\n(Penciled in.)\n{receipt(purse)}")
+  }
+
+  expect session.ask("hint")
+    == "Your records prove that bulb 1 will bloom deep red.\n{receipt(300)}"
+
+  spring = on_one_line(session.ask("choose 1"))
+  expect spring.contains("go home with 1,100 guilders. You took 5 hints and")
+}
+
+test "check and why are free, and count as hints" {
+  var session = seed_32(["buy Griet", "note Griet RR", "check", "why 1"])
+  expect session.ask("ledger").contains("Purse: 350 guilders.")
+
+  spring = on_one_line(session.ask("choose 1"))
+  expect spring.contains("go home with 1,150 guilders. You took 2 hints and")
+  expect spring.ends_with("The proof can be made with 1 (Griet).")
+}
+
+test "a step is paid for once, whatever it was penciled in over" {
+  var session = seed_32(["buy Griet", "note Griet BB"])
+  first = session.ask("hint")
+  step = first.cut_text("\n(").0
+  expect first == "{step}\n(Penciled in over your BB, which wasn't certain.)\n{receipt(340)}"
+
+  _ = session.ask("erase Griet")
+  expect session.ask("hint") == "{step}\n(Penciled in.)"
+  expect session.ask("show Griet").starts_with("Griet deep red [RR]")
+
+  spring = on_one_line(session.ask("choose 2"))
+  expect spring.contains("go home with 141 guilders. You took 1 hint and")
+}
+
+test "a refused hint is free" {
+  var session = seed_32()
+  expect session.ask("hint Griet") == "Type hint by itself."
+  expect session.ask("ledger").contains("Purse: 370 guilders.")
+}
+
+test "a hint is still new after why has said as much" {
+  var session = seed_32(["buy Griet", "why Griet RR", "why 1"])
+  for purse in [340, 330, 320, 310] { expect session.ask("hint").ends_with(receipt(purse)) }
+}
+
+test "after five fees, new hints are free, and every record and a bulb can still be bought" {
+  puzzle = dealer.deal(:master, 32)
+  var session = Session(puzzle)
+  for plant in puzzle.opening.plants_marked(:withheld) {
+    _ = session.ask("buy {puzzle.opening.name(plant)}")
+  }
+
+  for purse in [240, 230, 220, 210, 200] { expect session.ask("hint").ends_with(receipt(purse)) }
+  for _ in 0..5 { expect session.ask("hint").ends_with("(Penciled in.)") }
+  bulb = puzzle.opening.name(puzzle.answer)
+  expect session.ask("hint") == "Your records prove that {bulb} will bloom {puzzle.prize}."
+
+  spring = on_one_line(session.ask("choose {bulb}"))
+  expect spring.contains("go home with 1,000 guilders. You took 11 hints and")
+}
