@@ -85,10 +85,12 @@ fn solution(game: Game) -> Text {
 fn accounts(game: Game, verdict: Verdict, hints: Int) -> Text {
   enough = game.puzzle.records_needed(game.puzzle.opening)
   purse = game.purse() - bulb_price + verdict.sale_price()
+  spent = game.spent_on_hints
+  hint_costs = if spent > 0 { " Hints cost you {guilders(spent)}." } else { "" }
   "You sell your tulip for {guilders(verdict.sale_price())}, and go home with {guilders(purse)}. "
     + "You took {hints.with_noun("hint", "hints")} "
     + "and bought {game.records_bought().with_noun("record", "records")}. "
-    + "The proof can be made with {enough.size} ({names(game.ledger, enough)})."
+    + "The proof can be made with {enough.size} ({names(game.ledger, enough)}).{hint_costs}"
 }
 
 fn guilders(amount: Int) -> Text { amount.with_noun("guilder", "guilders") }

@@ -37,6 +37,7 @@ test "each step is paid for, and so is the bulb's name" {
 
   spring = on_one_line(session.ask("choose 1"))
   expect spring.contains("go home with 1,100 guilders. You took 5 hints and")
+  expect spring.ends_with("The proof can be made with 1 (Griet). Hints cost you 50 guilders.")
 }
 
 test "check and why are free, and count as hints" {
@@ -60,6 +61,7 @@ test "a step is paid for once, whatever it was penciled in over" {
 
   spring = on_one_line(session.ask("choose 2"))
   expect spring.contains("go home with 141 guilders. You took 1 hint and")
+  expect spring.ends_with("Hints cost you 10 guilders.")
 }
 
 test "a refused hint is free" {
@@ -87,4 +89,5 @@ test "after five fees, new hints are free, and every record and a bulb can still
 
   spring = on_one_line(session.ask("choose {bulb}"))
   expect spring.contains("go home with 1,000 guilders. You took 11 hints and")
+  expect spring.ends_with("Hints cost you 50 guilders.")
 }

@@ -18,6 +18,7 @@ type Player {
   held: Ledger,
   purse: Int,
   fee: Int = 20,
+  spent_on_hints: Int = 0,
   marks: Map<(Size, Text), List<Text>> = Map(),  // By plant, and then by "hue" or "dye".
   advice: Set<Text> = Set(),
 }
@@ -196,6 +197,7 @@ fn Player.pay_for_hint(edit self, reply: Str) -> Text {
   is_new = @advice.add(hint.cut_text("\n(Penciled in").0)
   if is_new and @purse - 10 >= @cost_of_the_rest() {
     @purse -= 10
+    @spent_on_hints += 10
     expect receipt == "10 guilders. Purse: {@purse} guilders."
   } else {
     expect receipt is none
@@ -365,7 +367,11 @@ fn Player.is_enough(self, records: [Size]) -> Bool {
 fn Player.read_accounts(self, words: Str, price: Int) {
   for_sale = @puzzle.opening.plants_marked(:withheld)
   bought = for_sale.count(plant => @held.entries[plant].bloom != :withheld)
-  (totals, names) = around(words.trim_suffix(")."), " (")
+  (rest, hint_costs) = around(words, ").")
+  expect hint_costs
+    == if @spent_on_hints == 0 { "" } else { " Hints cost you {@spent_on_hints} guilders." }
+
+  (totals, names) = around(rest, " (")
   enough = names.split_text(", ").map(name => plant_named(@held, name))
   expect totals
     == "You sell your tulip for {price.with_noun("guilder", "guilders")}, "

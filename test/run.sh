@@ -16,6 +16,13 @@ for level in apprentice journeyman master; do
     grep -q 'No records are left' out
     grep -q 'as your records proved' out
 
+    # The starting purse, less each receipt, plus the tulip's price, is what the player takes home.
+    awk '
+      /^Prized:/ && !started { started = 1; purse = $5 }
+      /^You pay / { purse -= $3; if (purse < 0) exit }
+      /^You sell / { gsub(",", ""); adds_up = (purse + $6 == $12) }
+      END { exit !adds_up }' out
+
     # Every hint passes the check, and every line fits a terminal.
     if grep -E 'not certain|rule that out|.{81}' out; then exit 1; fi
 
