@@ -1,4 +1,5 @@
 // Reads a line that the player typed.
+import ./game { hint_fee }
 import ./ledger { Fact, Ledger }
 import ./marks
 
@@ -41,6 +42,9 @@ pub const help = """
 
   Marks: RB is that pair, RR/RY is either, R? carries an R, and -Y has no Y.
   A name's first letter is enough, and a bulb goes by its number.
+
+  Each new hint costs {hint_fee} guilders, but is free if that would leave you too
+  little for every record and a bulb. Asking check or why is always free.
   """
 
 // Returns none for a blank line.

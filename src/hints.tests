@@ -91,3 +91,10 @@ test "after five fees, new hints are free, and every record and a bulb can still
   expect spring.contains("go home with 1,000 guilders. You took 11 hints and")
   expect spring.ends_with("Hints cost you 50 guilders.")
 }
+
+test "the story ends with the fee, and the help gives it too" {
+  var session = seed_32()
+  story = on_one_line(session.opening().cut_text("\n\n").0)
+  expect story.ends_with("ruling out the others. Each new hint costs 10 guilders.")
+  expect session.ask("help").contains("Each new hint costs 10 guilders")
+}

@@ -2,7 +2,7 @@
 // ledger and never from the puzzle, so they can't give away a gene or an unpaid record.
 import unicode
 import unicode/wrapping
-import ./game { bulb_price, proved_value }
+import ./game { bulb_price, hint_fee, proved_value }
 import ./genes { Color, Genome, Trait }
 import ./ledger { Bloom, Fact, Ledger }
 import ./marks
@@ -22,7 +22,7 @@ pub fn story(ledger: Ledger, prize: Color) -> Text {
       + "he has to sell, exactly one bulb is certain to bloom {prize}. Find it, and pay him as "
       + "little as you can. With records that prove its color, it will fetch "
       + "{proved_value.with_commas()} guilders. A lucky guess gets half, and so does a bulb "
-      + "found only by ruling out the others."
+      + "found only by ruling out the others. Each new hint costs {hint_fee} guilders."
   )
 }
 
