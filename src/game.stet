@@ -51,9 +51,24 @@ pub fn Game.records_bought(self) -> Int {
 
 pub fn Game.next_fee(self) -> Int { fee_step * (@records_bought() + 1) }
 
+// What the next `records` cost, bought one at a time, if the first of them costs `fee`.
+spec fn rising_fees(fee: Int, records: Int) -> Int {
+  claim if records >= 0 { result == fee * records + 10 * records * (records - 1) }
+
+  if records <= 0 { 0 } else { fee + rising_fees(fee + 20, records - 1) }
+}
+
+// The price of every record that's still for sale, and a bulb.
+pub spec fn Game.cost_of_the_rest(self) -> Int {
+  rising_fees(@next_fee(), records_for_sale(@ledger)) + bulb_price
+}
+
 pub fn Game.purse(self) -> Int {
   // However many records and hints are bought, there's enough left for a bulb.
   claim result >= bulb_price
+
+  // Hints never put a record out of reach.
+  claim result >= @cost_of_the_rest()
 
   start = bulb_price + total_fees(records_for_sale(@puzzle.opening)) + hint_allowance
   start - total_fees(@records_bought()) - @spent_on_hints
@@ -61,6 +76,13 @@ pub fn Game.purse(self) -> Int {
 
 // Takes nothing, and returns false, if the fee would leave too little for every record and a bulb.
 pub fn Game.pay_for_hint(edit self) -> Bool {
+  claim result == ((old self).purse() - 10 >= (old self).cost_of_the_rest())
+  claim @purse() == (old self).purse() - if result { 10 } else { 0 }
+
+  // The total for the ending grows by what left the purse, and records cost what they did.
+  claim @spent_on_hints - old @spent_on_hints == (old self).purse() - @purse()
+  claim @next_fee() == (old self).next_fee()
+
   if @spent_on_hints + hint_fee > hint_allowance { return false }
   @spent_on_hints += hint_fee
   true
@@ -80,6 +102,7 @@ pub fn Game.buy(edit self, plant: Size) -> Color {
 
   claim if succeeds { @purse() == (old self).purse() - (old self).next_fee() }
   claim @puzzle == old @puzzle
+  claim @spent_on_hints == old @spent_on_hints
   claim every other, entry in @ledger.entries {
     other == plant or entry == (old @ledger).entries[other]
   }

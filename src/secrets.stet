@@ -8,6 +8,8 @@ spec fn Session.looks_like(self, other: Session) -> Bool {
   @game.ledger == other.game.ledger
     and @game.puzzle.opening == other.game.puzzle.opening
     and @game.puzzle.prize == other.game.puzzle.prize
+    and @game.spent_on_hints == other.game.spent_on_hints
+    and identical(@advice, other.advice)
     and @notebook == other.notebook
     and @support == other.support
 }
@@ -62,7 +64,8 @@ pub fn hint_keeps_secrets(edit one: Session, edit other: Session, line: Str) -> 
   ones = one.reply(line)
   others = other.reply(line)
 
-  // This step keeps the search short.
+  // These steps keep the search short.
   prove one.looks_like(other)
+  prove one.game.purse() == other.game.purse()
   proof_only(ones == others and one.looks_like(other))
 }

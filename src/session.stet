@@ -42,6 +42,10 @@ pub fn Session.reply(edit self, line: Str) -> Text? {
 }
 
 fn Session.obey(edit self, command: Command) -> Text {
+  // Nothing else takes a fee, and no command makes an old hint new again.
+  claim if command is not :hint | :buy(_) { @game == old @game }
+  claim every words in old @advice { @advice.has(words) }
+
   match command {
     :ledger => @ledger_page()
     :show(plant) => pages.family(@game.ledger, @notebook, plant)
@@ -100,7 +104,21 @@ fn Session.explain_marks(edit self, facts: [Fact]) -> Text {
   @advise(why.about_marks(@game.ledger, facts))
 }
 
+// The hint is new, and its fee would leave enough for the remaining records and a bulb.
+spec fn Session.owes_for(self, words: Str) -> Bool {
+  not @advice.has(words) and @game.purse() - 10 >= @game.cost_of_the_rest()
+}
+
 fn Session.hint(edit self) -> Text {
+  // The hint is always given, whatever the purse holds, and it's free if it was given before.
+  claim if hints.next(old @game, old @notebook) returns next
+      and (old self).hint_words(next) returns given {
+    result.starts_with(given)
+      and @advice.has(given)
+      and @game.purse() == (old @game).purse() - (if (old self).owes_for(given) { 10 } else { 0 })
+      and if (old @advice).has(given) { @game == old @game }
+  }
+
   hint = hints.next(@game, @notebook)
   words = @hint_words(hint)
   penciled = if hint is :step(step) { "\n{@pencil_in(step)}" } else { "" }
@@ -133,10 +151,23 @@ fn Session.pencil_in(edit self, step: Step) -> Text {
 
 // Counts the hint, and returns its receipt, or none if it's free.
 fn Session.charge_for(edit self, words: Str) -> Text? {
+  // The same words are never paid for twice.
+  claim @advice.has(words)
+  claim if (old @advice).has(words) { @game == old @game }
+
+  // A new hint is only free if the purse can't spare the fee.
+  claim (result is not none) == (old self).owes_for(words)
+
+  // Money leaves the purse only with a receipt, which is for what's left.
+  claim @game.purse() == (old @game).purse() - if result is none { 0 } else { 10 }
+  claim if result is some(line) { line == hint_receipt(@game.purse()) }
+
   is_new = @advice.add(words)
   if not is_new or not @game.pay_for_hint() { return none }
-  "You pay {hint_fee} guilders. Purse: {@game.purse()} guilders."
+  hint_receipt(@game.purse())
 }
+
+fn hint_receipt(purse: Int) -> Text { "You pay {hint_fee} guilders. Purse: {purse} guilders." }
 
 fn Session.buy(edit self, plant: Size) -> Text {
   name = @game.ledger.name(plant)
