@@ -1,7 +1,7 @@
 # Notes
 
 ## Open questions
-- What should a sixth new hint do? Each new hint is meant to cost 10 guilders, but the purse has only 50 to spare, so a sixth fee would break rule 5. For now the rule wins: after five fees, hints are still given, and are free, though the opening says "Each new hint costs 10 guilders." Following the hints above apprentice always takes more than five. To charge for them all, rule 5 has to give way, or the purse has to start fuller. Or the sixth could be refused.
+- What should a sixth new hint do? Each new hint is meant to cost 10 guilders, but the purse has only 50 to spare, so a sixth fee would break rule 5. For now the rule wins: after five fees, hints are still given, and are free, though the opening says "Each new hint costs 10 guilders." This comes up often, since the proof above apprentice has six steps or more. To charge for them all, rule 5 has to give way, or the purse has to start fuller. Or the sixth could be refused.
 
 ## Rules that must always hold
 1. Every plant has exactly one gene of each pair from each parent.
