@@ -119,6 +119,31 @@ test "a note with too many genes for a pair is refused, and changes no mark" {
   }
 }
 
+fn seed_2() -> Session { Session(dealer.deal(:apprentice, 2)) }
+
+test "a bare letter beside a slash is refused, changes no mark, and doesn't count as a hint" {
+  line = each(
+    "why Cato R R/B B",
+    "why Anna R/B",
+    "why Anna d/w",
+    "note Anna R R/R Y",
+    "note Anna RR/R Y",
+    "note Anna D D/D W",
+    "note Anna DW RR/Y",
+  )
+  var session = seed_2()
+  expect session.reply(line) == "A mark looks like RB, DW, RR/RY, R? or -Y."
+  expect session.reply("check") == "You haven't penciled anything in yet."
+  expect session == seed_2()
+}
+
+test "a pair may have a space outside a mark with a slash, and a slash may join any other marks" {
+  var session = seed_2()
+  expect session.reply("note Anna R Y") == "Anna: RY"
+  expect session.reply("note Anna R?/B?") == "Anna: RR/RB/RY/BB/BY"
+  expect session.reply("note Anna RR/RY D W") == "Anna: RR/RY DW"
+}
+
 test "ruling out the other bulbs pays half, as a guess does, and the opening says so" {
   var session = seed_32()
   expect on_one_line(session.opening())
