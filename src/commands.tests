@@ -91,3 +91,25 @@ test "any four marks leave just the pairs that fit them all, with a gene for eac
   left = traits.map(pairs => model.pairs_noted(pairs, words)).sorted()
   expect noted(words.join(" ")) == if left.any(pairs => pairs.is_empty()) { none } else { left }
 }
+
+// Returns a mark, and a way that it might be typed.
+fn any_spelling() -> (Text, Text) {
+  mark = each("RR", "yb", "DW", "B", "R?", "-Y")
+  is_pair = mark.size == 2 and mark.bytes.all(byte => byte.is_letter())
+  (mark, if is_pair { "{mark[..1]}{each("", " ", "/")}{mark[1..]}" } else { mark })
+}
+
+test "wherever a pair stands, parting its letters changes nothing, or else the line is refused" {
+  var meant = "", typed = ""
+  for joint in [" ", each(" ", "/"), each(" ", "/")] {
+    (mark, spelling) = any_spelling()
+    meant.add("{joint}{mark}")
+    typed.add("{joint}{spelling}")
+  }
+
+  ledger = purple_family(:withheld)
+  for verb in ["note", "why"] {
+    command = parse("{verb} anna{typed}", ledger) catch _ { continue }
+    expect parse("{verb} anna{meant}", ledger) == command
+  }
+}
