@@ -11,7 +11,7 @@
 5. I can always afford every record and a bulb, and I never pay twice for a record, or pay for one that I don't get.
 6. I'm never told that my pencil mark or my choice was a guess when my records prove it.
 7. Until I choose a bulb, I'm never shown a record that I haven't paid for.
-8. Two genes of one pair, typed with a space between them, mean the same as when typed together.
+8. Two genes of one pair, typed with a space between them, mean the same as when typed together, or the line is refused.
 9. I'm paid in full exactly when the records that I hold prove that my bulb has the prized color, and I'm told that before I spend anything.
 10. A flower is never painted in another color than the one named under it.
 11. Whatever `why` presents as certain follows from the records that I hold, and it never disagrees with `check` or the ending.
@@ -41,6 +41,7 @@
 - A hint names the bulb, and recommends no more records, once the records held prove it. It first explains each step that the player hasn't marked.
 - A new mark replaces the plant's last one for the same pair. Several in one command all apply, so `R B` is `RB`.
 - Within one `note`, a gene's bare letter given twice is two copies of it, in either case and wherever the two stand. Three or more bare letters for one pair are refused, and change no mark. One bare letter means "carries", and so does `Y?`, which never counts as a bare letter. Letters in separate commands don't add up.
+- In `note` and `why`, a bare letter on either side of a `/` gets "A mark looks like RB, DW, RR/RY, R? or -Y." The whole line then changes no mark.
 - The ending shows every record that was for sale, the proof, and a smallest set of records that proves the bulb.
 - On a terminal with color, the petals and each color's name but white are tinted, unless NO_COLOR is set. A pipe gets plain text.
 - One run is one puzzle, and nothing is saved. The end of input leaves the game, with exit code 0.

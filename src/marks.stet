@@ -78,7 +78,12 @@ pub fn phrase(fact: Fact) -> Text {
 // Reads a mark in either case. A gene's letter alone reads as "R?", until `fits_letters` counts it.
 pub fn parse(word: Str, plant: Size) -> Fact? {
   var named = List<Pair>()
-  for part in word.upper_ascii().split('/') { named.append(try parse_pairs(part)) }
+  for part in word.upper_ascii().split('/') {
+    // Beside a slash, a bare letter could mean "carries", or be half of a pair, as in "RR/R Y".
+    if word.has('/') and bare_letter(part) is not none { return none }
+    named.append(try parse_pairs(part))
+  }
+
   trait = (try named.first()).trait()
   if named.any(pair => pair.trait() != trait) { return none }
   Fact { plant, trait, pairs: trait.pairs().filter(pair => named.has(pair)) }

@@ -102,7 +102,7 @@ test "a bare letter given twice is a pair" {
 
 test "other repeats of a letter don't add up" {
   var session = seed_32()
-  for words in ["Y? Y?", "Y Y?", "Y", "Y", "Y/Y Y"] {
+  for words in ["Y? Y?", "Y Y?", "Y", "Y", "Y?/Y? Y"] {
     expect session.answer("note Dirk {words}") == "Dirk: Y?"
   }
 
