@@ -64,6 +64,43 @@ test "a step is paid for once, whatever it was penciled in over" {
   expect spring.ends_with("Hints cost you 10 guilders.")
 }
 
+test "a step is paid for once, though a record changes its words" {
+  var session = Session(dealer.deal(:apprentice, 1322))
+  expect on_one_line(session.ask("hint")).contains("So their child Griet must be YY.")
+  expect session.ask("buy Griet").contains("Purse: 340 guilders.")
+
+  _ = session.ask("erase Griet")
+  again = session.ask("hint")
+  expect on_one_line(again).ends_with("So their child Griet (white) must be YY. (Penciled in.)")
+
+  _ = session.ask("note Griet BB")
+  expect session.ask("hint")
+    == again.replace("(Penciled in.)", "(Penciled in over your BB, which wasn't certain.)")
+
+  spring = on_one_line(session.ask("choose 1"))
+  expect spring.contains("go home with 1,140 guilders. You took 1 hint and")
+  expect spring.ends_with("Hints cost you 10 guilders.")
+}
+
+test "a step that narrows a plant further is new" {
+  var session = Session(dealer.deal(:journeyman, 4))
+  for (conclusion, purse) in [("carry R", 440), ("be RB", 430)] {
+    expect on_one_line(session.ask("hint"))
+      .ends_with("So Anna must {conclusion}. (Penciled in.) {receipt(purse)}")
+  }
+}
+
+test "a step that says less than an earlier hint did isn't new" {
+  var session = Session(dealer.deal(:journeyman, 4))
+  _ = session.ask("note Anna R?")
+  expect on_one_line(session.ask("hint"))
+    .ends_with("So Anna must be RB. (Penciled in.) {receipt(440)}")
+
+  _ = session.ask("erase Anna")
+  expect on_one_line(session.ask("hint")).ends_with("So Anna must carry R. (Penciled in.)")
+  expect on_one_line(session.ask("choose 1")).contains("You took 1 hint and")
+}
+
 test "a refused hint is free" {
   var session = seed_32()
   expect session.ask("hint Griet") == "Type hint by itself."
