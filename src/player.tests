@@ -6,7 +6,7 @@ import ./garden { pick }
 import ./ledger { Ledger }
 import ./model
 import ./puzzle { Puzzle }
-import ./reader { around, is_open, plant_named }
+import ./reader { Mention, around, is_open, plant_named }
 import ./search
 import ./session { Session }
 import ./skeptic
@@ -20,7 +20,8 @@ type Player {
   fee: Int = 20,
   spent_on_hints: Int = 0,
   marks: Map<(Size, Text), List<Text>> = Map(),  // By plant, and then by "hue" or "dye".
-  advice: Set<Text> = Set(),
+  advice: Set<Text> = Set(),  // Every answer and hint but the steps.
+  learned: List<Mention> = [],  // The conclusion of each hint's step that told something new.
 }
 
 fn Player.new(take puzzle: Puzzle) -> Player {
@@ -191,11 +192,19 @@ fn Player.cost_of_the_rest(self) -> Int {
   200 + List.filled_by(@held.plants_marked(:withheld).size, later => @fee + 20 * later).sum()
 }
 
+// Returns false if an earlier hint told as much.
+fn Player.remember(edit self, hint: Str) -> Bool {
+  (explanation, some(_)) = hint.cut_text("\n(Penciled in") else return @advice.add(hint)
+  told = reader.read_step(@held, on_one_line(explanation)).conclusion
+  is_new = not @learned.any(earlier => earlier.plant == told.plant and told.admits(earlier.pairs))
+  if is_new { @learned.push(told) }
+  is_new
+}
+
 // Returns the reply without the receipt, if one was due.
 fn Player.pay_for_hint(edit self, reply: Str) -> Text {
   (hint, receipt) = reply.cut_text("\nYou pay ")
-  is_new = @advice.add(hint.cut_text("\n(Penciled in").0)
-  if is_new and @purse - 10 >= @cost_of_the_rest() {
+  if @remember(hint) and @purse - 10 >= @cost_of_the_rest() {
     @purse -= 10
     @spent_on_hints += 10
     expect receipt == "10 guilders. Purse: {@purse} guilders."
@@ -376,7 +385,7 @@ fn Player.read_accounts(self, words: Str, price: Int) {
   expect totals
     == "You sell your tulip for {price.with_noun("guilder", "guilders")}, "
       + "and go home with {(@purse - 200 + price).with_noun("guilder", "guilders")}. "
-      + "You took {@advice.size.with_noun("hint", "hints")} "
+      + "You took {(@advice.size + @learned.size).with_noun("hint", "hints")} "
       + "and bought {bought.with_noun("record", "records")}. "
       + "The proof can be made with {enough.size}"
 
@@ -454,6 +463,26 @@ test "at each level, every reply is true to the records that the player holds" {
 }
 
 test "and so it is for any seed" (seed: Int) { play(:apprentice, seed) }
+
+// A record can change the words of a step, its reasons, or the way to the same conclusion.
+fn play_forgetfully(level: Level, seed: Int) {
+  var player = Player(dealer.deal(level, seed)), rng = random.new(seed)
+  var for_sale = player.held.plants_marked(:withheld)
+  rng.shuffle(edit for_sale)
+  for record in for_sale {
+    for _ in 0..=rng.below(3) { player.hint() }
+    player.buy(record)
+    for plant in 0..player.held.entries.size { player.erase(plant) }
+  }
+
+  for _ in 0..8 { player.hint() }
+  player.choose(player.puzzle.answer)
+}
+
+test "a player who keeps erasing their marks pays once for each thing that hints tell them" {
+  set_time_limit(120s)
+  play_forgetfully(each(:apprentice, :journeyman), each(0..20))
+}
 
 // These seeds first come upon a garden in which some records prove the bulb by a hard argument.
 test "whichever records prove the bulb, hints explain why, and the ending's count is the least" {
