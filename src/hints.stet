@@ -7,6 +7,23 @@ import ./notebook { Notebook }
 
 pub type Hint = step(Step) | record(Size) | bulb(Size)
 
+// Whether the later hint tells the player nothing that this one didn't. A step goes by its
+// conclusion alone, since a new record can change its words and its reasons.
+pub fn Hint.covers(self, later: Hint) -> Bool {
+  claim if self == later { result }
+
+  // A step is new if it's about another plant or trait, or rules out a pair that this one left.
+  claim if self is :step(had) and later is :step(step) {
+    result
+      == (had.after.plant == step.after.plant
+        and had.after.trait == step.after.trait
+        and every pair in had.after.pairs { step.after.pairs.has(pair) })
+  }
+
+  if self is :step(had) and later is :step(step) { return had.after.implies(step.after) }
+  self == later
+}
+
 pub fn next(game: Game, notebook: Notebook) -> Hint {
   // Nothing that's merely likely is presented as certain.
   claim if result is :step(step) { step.is_certain(game.ledger) }

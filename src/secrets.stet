@@ -10,6 +10,7 @@ spec fn Session.looks_like(self, other: Session) -> Bool {
     and @game.puzzle.prize == other.game.puzzle.prize
     and @game.spent_on_hints == other.game.spent_on_hints
     and identical(@advice, other.advice)
+    and @hints_had == other.hints_had
     and @notebook == other.notebook
     and @support == other.support
 }

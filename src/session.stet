@@ -20,7 +20,8 @@ pub type Session {
   game: Game,
   support: ColorSupport,
   notebook: Notebook = Notebook(),
-  advice: Set<Text> = Set(),  // The hints so far. Hearing one again is free, and doesn't count.
+  advice: Set<Text> = Set(),   // What `check` and `why` have said. Hearing it again doesn't count.
+  hints_had: List<Hint> = [],  // Each hint that was new when it was given.
   pub readonly is_over: Bool = false,
 }
 
@@ -45,6 +46,10 @@ fn Session.obey(edit self, command: Command) -> Text {
   // Nothing else takes a fee, and no command makes an old hint new again.
   claim if command is not :hint | :buy(_) { @game == old @game }
   claim every words in old @advice { @advice.has(words) }
+  claim every had in old @hints_had { @hints_had.has(had) }
+
+  // Nothing else makes a new hint old, not even a `why` that shows the same step.
+  claim if command is not :hint { @hints_had == old @hints_had }
 
   match command {
     :ledger => @ledger_page()
@@ -67,7 +72,7 @@ fn Session.obey(edit self, command: Command) -> Text {
     :buy(plant) => @buy(plant)
     :choose(bulb) => {
       @is_over = true
-      ending.tell(@game, bulb, @advice.size, @support)
+      ending.tell(@game, bulb, @advice.size + @hints_had.size, @support)
     }
     :quit => {
       @is_over = true
@@ -104,9 +109,11 @@ fn Session.explain_marks(edit self, facts: [Fact]) -> Text {
   @advise(why.about_marks(@game.ledger, facts))
 }
 
+fn Session.has_had(self, hint: Hint) -> Bool { @hints_had.any(earlier => earlier.covers(hint)) }
+
 // The hint is new, and its fee would leave enough for the remaining records and a bulb.
-spec fn Session.owes_for(self, words: Str) -> Bool {
-  not @advice.has(words) and @game.purse() - 10 >= @game.cost_of_the_rest()
+spec fn Session.owes_for(self, hint: Hint) -> Bool {
+  not @has_had(hint) and @game.purse() - 10 >= @game.cost_of_the_rest()
 }
 
 fn Session.hint(edit self) -> Text {
@@ -114,15 +121,15 @@ fn Session.hint(edit self) -> Text {
   claim if hints.next(old @game, old @notebook) returns next
       and (old self).hint_words(next) returns given {
     result.starts_with(given)
-      and @advice.has(given)
-      and @game.purse() == (old @game).purse() - (if (old self).owes_for(given) { 10 } else { 0 })
-      and if (old @advice).has(given) { @game == old @game }
+      and @has_had(next)
+      and @game.purse() == (old @game).purse() - (if (old self).owes_for(next) { 10 } else { 0 })
+      and if (old self).has_had(next) { @game == old @game }
   }
 
   hint = hints.next(@game, @notebook)
   words = @hint_words(hint)
   penciled = if hint is :step(step) { "\n{@pencil_in(step)}" } else { "" }
-  receipt = if @charge_for(words) is some(line) { "\n{line}" } else { "" }
+  receipt = if @charge_for(hint) is some(line) { "\n{line}" } else { "" }
   "{words}{penciled}{receipt}"
 }
 
@@ -150,20 +157,27 @@ fn Session.pencil_in(edit self, step: Step) -> Text {
 }
 
 // Counts the hint, and returns its receipt, or none if it's free.
-fn Session.charge_for(edit self, words: Str) -> Text? {
-  // The same words are never paid for twice.
-  claim @advice.has(words)
-  claim if (old @advice).has(words) { @game == old @game }
+fn Session.charge_for(edit self, hint: Hint) -> Text? {
+  // Nothing that a hint tells is paid for, or counted, twice.
+  claim @has_had(hint)
+  claim every later: Hint {
+    if hint.covers(later) { @has_had(later) }
+  }
+
+  claim if (old self).has_had(hint) { @game == old @game }
+  claim @hints_had
+    == if (old self).has_had(hint) { old @hints_had } else { old @hints_had + [hint] }
 
   // A new hint is only free if the purse can't spare the fee.
-  claim (result is not none) == (old self).owes_for(words)
+  claim (result is not none) == (old self).owes_for(hint)
 
   // Money leaves the purse only with a receipt, which is for what's left.
   claim @game.purse() == (old @game).purse() - if result is none { 0 } else { 10 }
   claim if result is some(line) { line == hint_receipt(@game.purse()) }
 
-  is_new = @advice.add(words)
-  if not is_new or not @game.pay_for_hint() { return none }
+  if @has_had(hint) { return none }
+  @hints_had.push(hint)
+  if not @game.pay_for_hint() { return none }
   hint_receipt(@game.purse())
 }
 
