@@ -130,8 +130,14 @@ test "after five fees, new hints are free, and every record and a bulb can still
 }
 
 test "the story ends with the fee, and the help gives it too" {
-  var session = seed_32()
+  var session = Session(dealer.deal(:master, 32))
+  fee = "Your first five new hints cost 10 guilders each, and the rest are free."
   story = on_one_line(session.opening().cut_text("\n\n").0)
-  expect story.ends_with("ruling out the others. Each new hint costs 10 guilders.")
-  expect session.ask("help").contains("Each new hint costs 10 guilders")
+  expect story.ends_with("ruling out the others. {fee}")
+  expect on_one_line(session.ask("help"))
+    .ends_with("by its number. {fee} Asking check or why is always free.")
+
+  for name in ["Bram", "Cato", "Maarten"] { _ = session.ask("buy {name}") }
+  for purse in [540, 530, 520, 510, 500] { expect session.ask("hint").ends_with(receipt(purse)) }
+  expect session.ask("hint").ends_with("(Penciled in.)")
 }
