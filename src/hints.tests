@@ -1,5 +1,6 @@
 // What hints cost, as the player reads it.
-import ./dealer
+import ./dealer { Level }
+import ./reader { around }
 import ./session { Session }
 
 // In this puzzle, Griet's record proves bulb 1, in three steps.
@@ -140,4 +141,30 @@ test "the story ends with the fee, and the help gives it too" {
   for name in ["Bram", "Cato", "Maarten"] { _ = session.ask("buy {name}") }
   for purse in [540, 530, 520, 510, 500] { expect session.ask("hint").ends_with(receipt(purse)) }
   expect session.ask("hint").ends_with("(Penciled in.)")
+}
+
+const number_words: List<Text> = ["no", "one", "two", "three", "four", "five", "six", "seven"]
+
+// Returns what a page says that the player's nth new hint costs, counting from 0.
+fn advertised_fee(page: Str, nth: Int) -> Int {
+  (before, after) = around(on_one_line(page), " new hint")
+  fee = after.words().filter_map(word => word.to_int())[0]
+  (_, some(word)) = before.cut_text("Your first ") else return fee
+  count = number_words.find(word) else panic("not a number: {word}")
+  if nth < count { fee } else { 0 }
+}
+
+test "each new hint costs what the opening and the help say, whichever records are bought" {
+  puzzle = dealer.deal(each(Level.all), each(30..33))
+  var session = Session(puzzle), heard = Set<Text>()
+  pages = [session.opening(), session.ask("help")]
+  for plant in puzzle.opening.plants_marked(:withheld) {
+    _ = session.ask("buy {puzzle.opening.name(plant)}")
+    for _ in 0..4 {
+      (hint, paid) = session.ask("hint").cut_text("\nYou pay ")
+      if not heard.add(hint) { continue }
+      fee = paid?.cut(' ').0.to_int() else 0
+      for page in pages { expect fee == advertised_fee(page, heard.size - 1) }
+    }
+  }
 }
