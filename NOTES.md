@@ -1,7 +1,6 @@
 # Notes
 
 ## Open questions
-- What should a sixth new hint do? Each new hint is meant to cost 10 guilders, but the purse has only 50 to spare, so a sixth fee would break rule 5. For now the rule wins: after five fees, hints are still given, and are free, though the opening says "Each new hint costs 10 guilders." This comes up often, since the proof above apprentice has six steps or more. To charge for them all, rule 5 has to give way, or the purse has to start fuller. Or the sixth could be refused.
 - Is a step new if it says less than an earlier hint did? With `--level journeyman --seed 4`, `note Anna R?` and `hint` charge for "Anna must be RB". After `erase Anna`, the next hint is "Anna must carry R". The owner has ruled that a step to the same pairs is old and that a narrower one is new, but not on a wider one. For now it's old, and so free, by rule 14.
 
 ## Rules that must always hold
@@ -29,9 +28,9 @@
 - Records cost 20, 40, 60 guilders and so on, and any bulb costs 200. A prized tulip sells for 1,000 if the records held prove it, and for 500 if they don't, even if it was found by ruling out the other bulbs. Any other sells for 1.
 - The opening warns that a lucky guess gets half, and so does ruling out the other bulbs. If the certain bulb is chosen without proof, the ending says what the buyer pays for, and names a color that the records left room for.
 - The bed isn't rigged: a bulb that wasn't guaranteed may bloom in the prized color, and the ending calls that luck.
-- Each new `hint` costs 10 guilders, and ends with a receipt that gives what's left. It doesn't raise the next record's fee. A hint that was already had is free, has no receipt, and counts once in the ending.
+- Each of the first five new hints costs 10 guilders, and ends with a receipt that gives what's left. It doesn't raise the next record's fee. A hint that was already had is free, has no receipt, and counts once in the ending.
 - A step was already had if an earlier `hint` narrowed the same plant to the same pairs, or to just some of them, whatever its words or reasons. It's still given in today's words, and penciled in. A step that narrows the plant further than each earlier hint did is new, and so is one that only `why` has shown.
-- A new hint is also free, with no receipt, if its fee would leave too little for the remaining records and a bulb. That's so from the sixth on, whichever records were bought.
+- From the sixth on, a new hint is free, with no receipt, whichever records were bought. The story ends "Your first five new hints cost 10 guilders each, and the rest are free.", and `help` says the same.
 - `check` and `why` are free, but the ending counts them with the hints, paid or not. The same answer again counts once, and a refusal doesn't count. If hints cost anything, the ending's last sentence gives the total.
 - `why` reads names and marks as `note` does, and a name alone stands for its penciled marks. For each pair, hue first, it prints `check`'s line, wrapped if it's long, and then the reason. A blank line parts the two pairs. It changes no mark, and doesn't affect the next hint.
 - `why` with just a bulb asks about the prize, whatever is penciled. To rule a bulb out, it explains one pair: hue if steps can do it, else dye.

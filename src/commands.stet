@@ -1,7 +1,7 @@
 // Reads a line that the player typed.
-import ./game { hint_fee }
 import ./ledger { Fact, Ledger }
 import ./marks
+import ./pages { hint_terms }
 
 pub type Command =
   | ledger
@@ -43,8 +43,8 @@ pub const help = """
   Marks: RB is that pair, RR/RY is either, R? carries an R, and -Y has no Y.
   A name's first letter is enough, and a bulb goes by its number.
 
-  Each new hint costs {hint_fee} guilders, but is free if that would leave you too
-  little for every record and a bulb. Asking check or why is always free.
+  {hint_terms}
+  Asking check or why is always free.
   """
 
 // Returns none for a blank line.

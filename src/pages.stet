@@ -14,6 +14,9 @@ pub fn wrap(text: Str, width: Int = 78) -> Text {
 
 pub fn bullet(text: Str) -> Text { "  * " + wrap(text, 74).replace("\n", "\n    ") }
 
+pub const hint_terms =
+  "Your first five new hints cost {hint_fee} guilders each, and the rest are free."
+
 pub fn story(ledger: Ledger, prize: Color) -> Text {
   wrap(
     "Haarlem, the winter of 1636. The whole town wants a {prize} tulip, and {ledger.bulbs().size} "
@@ -22,7 +25,7 @@ pub fn story(ledger: Ledger, prize: Color) -> Text {
       + "he has to sell, exactly one bulb is certain to bloom {prize}. Find it, and pay him as "
       + "little as you can. With records that prove its color, it will fetch "
       + "{proved_value.with_commas()} guilders. A lucky guess gets half, and so does a bulb "
-      + "found only by ruling out the others. Each new hint costs {hint_fee} guilders."
+      + "found only by ruling out the others. {hint_terms}"
   )
 }
 
