@@ -1,4 +1,5 @@
 import ./model
+import ./session { Session }
 
 test "by the model, all the records guarantee the answer and no other bulb" {
   dealt = deal(:apprentice, each(0..30))
@@ -56,4 +57,43 @@ test "by the model, every plant and bulb has a gene of each pair from each of tw
       expect model.is_child(pairs[0], pairs[1], pairs[2])
     }
   }
+}
+
+// Expects that whichever records prove the answer, `why` takes at least that many `steps`, of which
+// at least `upward` go from a child to its parent.
+fn expect_hard_proofs(dealt: Puzzle, steps: Int, upward: Int) {
+  var sessions: List<Session> = [Session(dealt)]
+  for plant in dealt.opening.plants_marked(:withheld) {
+    var buyers = copy sessions
+    for edit buyer in buyers { _ = buyer.ask("buy {dealt.opening.name(plant)}") }
+    sessions.append(buyers)
+  }
+
+  var proofs = List<Text>()
+  for edit session in sessions {
+    reply = session.ask("why {dealt.opening.name(dealt.answer)}")
+    if reply.starts_with("Your records prove") { proofs.push(reply) }
+  }
+
+  expect not proofs.is_empty()
+  for words in proofs {
+    expect words.count(" * ") >= steps and words.count(" took one ") >= upward
+  }
+}
+
+// Returns the reply on one line.
+fn Session.ask(edit self, line: Str) -> Text {
+  reply = @reply(line) else panic("no reply")
+  reply.words().list().join(" ")
+}
+
+// These seeds first come upon a garden in which two records give a shorter proof than all four.
+test "a journeyman's proof isn't as easy as an apprentice's, whichever records are held" {
+  expect_hard_proofs(deal(:journeyman, each(10199, 10651)), steps: 6, upward: 1)
+}
+
+test "a seed whose puzzle is hard enough keeps it" {
+  dealt = deal(:journeyman, 10028)
+  var session = Session(dealt)
+  expect dealt.prize == :deep(:red) and session.ask("hint").contains("So Floris must carry R.")
 }
