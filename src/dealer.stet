@@ -5,7 +5,8 @@ import ./deduction { Findings }
 import ./garden { Garden, pick }
 import ./genes { Color, Genome }
 import ./ledger { Entry, Ledger, Parents, facts_for_color }
-import ./puzzle { Puzzle }
+import ./puzzle { Puzzle, is_between }
+import ./reasons
 
 // `needed` of the `records` for sale are essential. Proving the answer takes at least `steps`, of
 // which `upward` reason from a child to its parent.
@@ -25,6 +26,15 @@ fn Level.generations(self) -> List<Size> {
 }
 
 pub fn deal(level: Level, seed: Int) -> Puzzle {
+  // Whichever records the player holds, `why`'s proof is as long and as hard as the level says.
+  claim every held: Ledger {
+    if is_between(result.opening, held, result.complete)
+        and reasons.for_bulb(held, result.answer, result.prize) returns answer
+        and answer is :certain(:steps(steps)) {
+      steps.size >= level.steps and steps.count(step => step.reason is :child(_, _)) >= level.upward
+    }
+  }
+
   var rng = random.stream(seed, Int(level))
   loop {
     plot = garden.grow(edit rng, level.generations())

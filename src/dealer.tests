@@ -87,6 +87,13 @@ fn Session.ask(edit self, line: Str) -> Text {
   reply.words().list().join(" ")
 }
 
+test "at each level, why's proof is long and hard enough, whichever records are held" {
+  (level, steps, upward) =
+    each((Level.apprentice, 3, 0), (Level.journeyman, 6, 1), (Level.master, 9, 2))
+  expect (level.steps, level.upward) == (steps, upward)
+  expect_hard_proofs(deal(level, each(40..44)), steps, upward)
+}
+
 // These seeds first come upon a garden in which two records give a shorter proof than all four.
 test "a journeyman's proof isn't as easy as an apprentice's, whichever records are held" {
   expect_hard_proofs(deal(:journeyman, each(10199, 10651)), steps: 6, upward: 1)

@@ -31,7 +31,7 @@ pub type Puzzle {
   }
 
 // `held` is `opening` with some of the records that `complete` adds.
-spec fn is_between(opening: Ledger, held: Ledger, complete: Ledger) -> Bool {
+pub spec fn is_between(opening: Ledger, held: Ledger, complete: Ledger) -> Bool {
   held.entries.size == opening.entries.size
     and held.entries.size == complete.entries.size
     and every plant, entry in held.entries {
