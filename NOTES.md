@@ -23,7 +23,8 @@
 ## Other rules
 - A record is the color of one plant that has bloomed. Some are for sale, and some are lost for good. Parents are always known.
 - Every puzzle needs at least one record bought, and any records that prove the bulb do so by looking at a child and its two parents at a time. White is never the prize.
-- Above apprentice, the proof has a step from a child up to its parent, and another bulb's parents have the same colors as the answer's.
+- Whichever records I hold, once they prove the bulb, `why`'s proof has at least 3 steps at apprentice, 6 at journeyman and 9 at master. At least one goes from a child up to its parent at journeyman, and two at master.
+- Above apprentice, another bulb's parents have the same colors as the answer's.
 - The purse starts with enough for every record and a bulb, and 50 guilders more, so the challenge is to spend little.
 - Records cost 20, 40, 60 guilders and so on, and any bulb costs 200. A prized tulip sells for 1,000 if the records held prove it, and for 500 if they don't, even if it was found by ruling out the other bulbs. Any other sells for 1.
 - The opening warns that a lucky guess gets half, and so does ruling out the other bulbs. If the certain bulb is chosen without proof, the ending says what the buyer pays for, and names a color that the records left room for.

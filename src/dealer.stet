@@ -1,15 +1,15 @@
 // Makes puzzles, by breeding gardens until one has a sure cross that takes some finding.
 import random { Rng }
 import ./argument
-import ./deduction { Findings }
+import ./deduction { Findings, Step }
 import ./garden { Garden, pick }
 import ./genes { Color, Genome }
 import ./ledger { Entry, Ledger, Parents, facts_for_color }
-import ./puzzle { Puzzle, is_between }
+import ./puzzle { Puzzle, holdings, is_between }
 import ./reasons
 
-// `needed` of the `records` for sale are essential. Proving the answer takes at least `steps`, of
-// which `upward` reason from a child to its parent.
+// `needed` of the `records` for sale are essential. Whichever prove the answer, that takes at least
+// `steps`, of which `upward` reason from a child to its parent.
 pub table Level | bulbs: Size | records: Size | needed: Size | lost: Size | steps: Size
     | upward: Size {
   apprentice | 3 | 3 | 1 | 1 | 3 | 0
@@ -23,6 +23,10 @@ fn Level.generations(self) -> List<Size> {
     :journeyman => [4, 5, 5]
     :master => [4, 5, 5, 5]
   }
+}
+
+fn Level.is_met_by(self, steps: [Step]) -> Bool {
+  steps.size >= @steps and steps.count(step => step.reason is :child(_, _)) >= @upward
 }
 
 pub fn deal(level: Level, seed: Int) -> Puzzle {
@@ -44,7 +48,8 @@ pub fn deal(level: Level, seed: Int) -> Puzzle {
 
     // Most gardens have no sure cross. One that has many is worth trying in more ways.
     for _ in 0..crosses.count(cross => sure_prize(findings, cross, level) is not none) {
-      if attempt(edit rng, copy plot, crosses, level) is some(puzzle) { return puzzle }
+      puzzle = attempt(edit rng, copy plot, crosses, level) else continue
+      if not has_shortcut(puzzle, level) { return puzzle }
     }
   }
 }
@@ -120,7 +125,14 @@ fn with_bulb(ledger: Ledger, cross: Parents) -> Ledger {
 fn is_hard_enough(ledger: Ledger, winner: Parents, prize: Color, level: Level) -> Bool {
   steps = argument.find(with_bulb(ledger, winner), facts_for_color(ledger.entries.size, prize))
     else panic("the cross is sure")
-  steps.size >= level.steps and steps.count(step => step.reason is :child(_, _)) >= level.upward
+  level.is_met_by(steps)
+}
+
+// A proof from only some of the records can be easier than the one from them all.
+fn has_shortcut(puzzle: Puzzle, level: Level) -> Bool {
+  goals = facts_for_color(puzzle.answer, puzzle.prize)
+  holdings(puzzle.opening, puzzle.complete)
+    .any(held => argument.find(held, goals) is some(steps) and not level.is_met_by(steps))
 }
 
 // Puts some records that the winner's proof depends on up for sale, among some that it doesn't.

@@ -65,35 +65,46 @@ fn with_all_records(opening: Ledger, bed: [Genome]) -> Ledger {
   complete
 }
 
-// Where relatives were crossed, records can prove a color by an argument that simple steps miss.
-// This looks for that in `start` with each choice of the records that `complete` has for the first
-// `count` plants.
-fn has_hard_proof(start: Ledger, complete: Ledger, count: Size, bulb: Size, color: Color) -> Bool {
-  require count <= start.entries.size and bulb < start.entries.size
-  require start.entries.size == complete.entries.size
+// Returns `start` with each choice of the records that `complete` has for the first `count` plants.
+fn with_any_records(start: Ledger, complete: Ledger, count: Size) -> List<Ledger> {
+  require count <= start.entries.size and start.entries.size == complete.entries.size
 
   claim every held: Ledger {
-    if not result
-        and is_between(start, held, complete)
+    if is_between(start, held, complete)
         and (every plant in count..held.entries.size {
           held.entries[plant] == start.entries[plant]
-        })
-        and held.guarantees(bulb, color) {
-      deduction.proves(held, bulb, color)
+        }) {
+      result.has(held)
     }
   }
 
-  if count == 0 {
-    return not deduction.proves(start, bulb, color)
-      and search.other_color(start, bulb, color) is none
-  }
-
+  if count == 0 { return [copy start] }
   plant = count - 1
-  if has_hard_proof(start, complete, plant, bulb, color) { return true }
-  if start.entries[plant] == complete.entries[plant] { return false }
+  without = with_any_records(start, complete, plant)
+  if start.entries[plant] == complete.entries[plant] { return without }
   var bought = copy start
   bought.entries[plant] = complete.entries[plant]
-  has_hard_proof(bought, complete, plant, bulb, color)
+  without + with_any_records(bought, complete, plant)
+}
+
+// Returns each ledger that the player could come to hold.
+pub fn holdings(opening: Ledger, complete: Ledger) -> List<Ledger> {
+  require opening.entries.size == complete.entries.size
+
+  claim every held: Ledger {
+    if is_between(opening, held, complete) { result.has(held) }
+  }
+
+  with_any_records(opening, complete, opening.entries.size)
+}
+
+// Where relatives were crossed, records can prove a color by an argument that simple steps miss.
+fn has_hard_proof(held: Ledger, bulb: Size, color: Color) -> Bool {
+  require bulb < held.entries.size
+
+  claim if not result and held.guarantees(bulb, color) { deduction.proves(held, bulb, color) }
+
+  not deduction.proves(held, bulb, color) and search.other_color(held, bulb, color) is none
 }
 
 // Returns none unless the puzzle is fair, needs a record bought, and never needs a hard argument.
@@ -107,7 +118,10 @@ pub fn Puzzle.checked(take opening: Ledger, take bed: List<Genome>, prize: Color
   }
 
   if search.other_color(opening, answer, prize) is none { return none }
-  if has_hard_proof(opening, complete, bed.size, answer, prize) { return none }
+  for held in holdings(opening, complete) {
+    if has_hard_proof(held, answer, prize) { return none }
+  }
+
   Puzzle { opening, complete, bed, prize, answer }
 }
 
