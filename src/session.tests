@@ -1,4 +1,5 @@
 import ./dealer { Level }
+import ./reader { around }
 import ./samples { purple_puzzle }
 
 // Returns the reply to the last line, with its line breaks as spaces.
@@ -198,6 +199,28 @@ test "check goes by the records held, and not by the real genes" {
     """
   expect said(["note c rr", "buy b", "check"]) == "Cato RR: certain."
   expect said(["note c rr", "check", "choose 1"]).contains("You took 1 hint ")
+}
+
+test "check wraps a long line" {
+  var session = seed_2()
+  _ = session.reply("note 1 RR/RB/RY/BB/BY")
+  expect session.reply("check") == """
+    bulb 1 RR/RB/RY/BB/BY: possible, but not certain. By your records it could be
+    YY.
+    """
+}
+
+test "show breaks a child's long line after its comma" {
+  var session = seed_2()
+  for line in ["note Griet RR/RB/RY/BB/BY D?", "note Bram RR/RY D?"] { _ = session.reply(line) }
+  page = session.reply("show Cato") else panic("no reply")
+  expect "Children{around(page, "Children").1}" == """
+    Children
+      Griet (record for sale) [RR/RB/RY/BB/BY D?],
+        with Bram (record for sale) [RR/RY D?]
+      Hugo (record lost), with Bram (record for sale) [RR/RY D?]
+      Ida deep red, with Bram (record for sale) [RR/RY D?]
+    """
 }
 
 test "a hint says nothing that depends on an unpaid record" {
