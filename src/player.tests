@@ -32,7 +32,11 @@ fn Player.new(take puzzle: Puzzle) -> Player {
 
 fn on_one_line(text: Str) -> Text { text.words().list().join(" ") }
 
-fn Player.ask(edit self, line: Str) -> Text { @session.reply(line) else panic("no reply") }
+fn Player.ask(edit self, line: Str) -> Text {
+  reply = @session.reply(line) else panic("no reply")
+  for row in reply.lines() { expect row.size <= 80 }
+  reply
+}
 
 fn Player.real_color(self, plant: Size) -> Text {
   genome = @puzzle.bed[plant]
@@ -86,7 +90,11 @@ fn Player.show(edit self, plant: Size) {
     if parents.father == plant { relatives.extend([child, parents.mother]) }
   }
 
-  page = @ask("show {@held.name(plant)}").replace("\n\nChildren", "").replace(", with ", "\n")
+  reply = @ask("show {@held.name(plant)}")
+  unbroken = reply.replace(",\n    with ", ", with ")
+  expect unbroken.lines().count(line => line.size > 80) == reply.count(",\n")
+
+  page = unbroken.replace("\n\nChildren", "").replace(", with ", "\n")
   expect page.lines().size == relatives.size
   for position, line in page.lines() {
     relative = relatives[position]
@@ -141,12 +149,15 @@ fn Player.check(edit self) {
 
   @advice.add(reply)
   var reviewed = Set<(Size, Text)>()
-  for line in reply.lines() {
-    (subject, comment) = around(line, ": ")
+  for line in reply.replace(".\n", ".\n\n").split_text("\n\n") {
+    (subject, comment) = around(on_one_line(line), ": ")
     (name, some(mark)) = subject.cut_last(' ') else panic("no mark in: {line}")
     (plant, pairs) = (plant_named(@held, name), model.pairs_meant(mark))
     expect @marks.get(key(plant, pairs)) == pairs
     reviewed.add(key(plant, pairs))
+
+    var aside = copy self
+    expect aside.ask("why {subject}").starts_with("{line}\n")
 
     open = model.pairs_like(mark.trim_prefix("-")).filter(pair => is_open(@held, plant, pair))
     if open.all(pair => pairs.has(pair)) {
@@ -482,6 +493,30 @@ fn play_forgetfully(level: Level, seed: Int) {
 test "a player who keeps erasing their marks pays once for each thing that hints tell them" {
   set_time_limit(120s)
   play_forgetfully(each(:apprentice, :journeyman), each(0..20))
+}
+
+// Each of the trait's pairs is in the mark by that chance, though there's always one.
+fn long_mark(edit rng: Rng, all_pairs: [Text], chance: F64) -> Text {
+  kept = pick(edit rng, all_pairs)
+  all_pairs.filter(pair => pair == kept or rng.chance(chance)).join("/")
+}
+
+test "whatever is penciled, every page is true, and fits in 80 columns" {
+  set_time_limit(120s)
+  seed = each(30..32)
+  var player = Player(dealer.deal(each(Level.all), seed)), rng = random.new(seed)
+  for chance in [0.4, 0.8, 1.0] {
+    for plant in 0..player.held.entries.size {
+      for all_pairs in [model.hue_pairs, model.dye_pairs] {
+        player.note(plant, long_mark(edit rng, all_pairs, chance))
+      }
+    }
+
+    player.expect_ledger(player.ask("ledger"))
+    player.check()
+    for plant in 0..player.held.entries.size { player.show(plant) }
+    for _ in 0..3 { player.hint() }
+  }
 }
 
 // These seeds first come upon a garden in which some records prove the bulb by a hard argument.
