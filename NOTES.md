@@ -19,6 +19,7 @@
 13. `why` tells me nothing of hidden genes or unpaid records, even by its choice of steps or garden.
 14. I never pay twice to learn the same thing from `hint`, or pay for a hint that I don't get.
 15. What I go home with is my starting purse, less all that I was told I paid, plus what my tulip sold for.
+16. During play, no line is wider than 80 columns, whatever I've penciled.
 
 ## Other rules
 - A record is the color of one plant that has bloomed. Some are for sale, and some are lost for good. Parents are always known.
@@ -33,7 +34,8 @@
 - A step was already had if an earlier `hint` narrowed the same plant to the same pairs, or to just some of them, whatever its words or reasons. It's still given in today's words, and penciled in. A step that narrows the plant further than each earlier hint did is new, and so is one that only `why` has shown.
 - From the sixth on, a new hint is free, with no receipt, whichever records were bought. The story ends "Your first five new hints cost 10 guilders each, and the rest are free.", and `help` says the same.
 - `check` and `why` are free, but the ending counts them with the hints, paid or not. The same answer again counts once, and a refusal doesn't count. If hints cost anything, the ending's last sentence gives the total.
-- `why` reads names and marks as `note` does, and a name alone stands for its penciled marks. For each pair, hue first, it prints `check`'s line, wrapped if it's long, and then the reason. A blank line parts the two pairs. It changes no mark, and doesn't affect the next hint.
+- `check` and `why` wrap a mark's line alike, at 78 columns. In `show`, a child's line that would pass 80 breaks after its comma, and "with" begins the next line, four spaces in.
+- `why` reads names and marks as `note` does, and a name alone stands for its penciled marks. For each pair, hue first, it prints `check`'s line, and then the reason. A blank line parts the two pairs. It changes no mark, and doesn't affect the next hint.
 - `why` with just a bulb asks about the prize, whatever is penciled. To rule a bulb out, it explains one pair: hue if steps can do it, else dye.
 - The reason for what's certain or ruled out is the first of these that applies: the mark admits every pair, the plant's own color settles it, steps show it, or no simple steps do. Each step uses only colors on record and earlier steps, and gives the result or is used by a later one.
 - The reason for what's only possible is a garden, set out as the ledger is, without the other bulbs. It shows the pair that was asked about, or both for the prize, and the plant has the other pair or color that was named.

@@ -103,10 +103,17 @@ pub fn family(ledger: Ledger, notebook: Notebook, plant: Size) -> Text {
   for child in children {
     parents = ledger.entries[child].parents else panic("a child has parents")
     mate = if parents.mother == plant { parents.father } else { parents.mother }
-    lines.push("  {summary(ledger, notebook, child)}, with {summary(ledger, notebook, mate)}")
+    lines.push(child_line(summary(ledger, notebook, child), summary(ledger, notebook, mate)))
   }
 
   lines.join("\n")
+}
+
+const terminal_width = 80
+
+fn child_line(child: Str, mate: Str) -> Text {
+  line = "  {child}, with {mate}"
+  if line.size <= terminal_width { line } else { "  {child},\n    with {mate}" }
 }
 
 fn ancestors(ledger: Ledger, notebook: Notebook, plant: Size) -> List<Text> {
@@ -142,5 +149,5 @@ pub fn review_line(ledger: Ledger, mark: Fact) -> Text {
     :impossible => "your records rule that out."
   }
 
-  "{ledger.name(mark.plant)} {marks.write(mark)}: {comment}"
+  wrap("{ledger.name(mark.plant)} {marks.write(mark)}: {comment}")
 }

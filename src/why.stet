@@ -18,7 +18,7 @@ fn about_mark(ledger: Ledger, mark: Fact) -> Text {
     :possible(bed) => "{one_way}\n{pages.garden(ledger, bed, mark.plant, [mark.trait])}"
   }
 
-  "{wrap(pages.review_line(ledger, mark))}\n{reason}"
+  "{pages.review_line(ledger, mark)}\n{reason}"
 }
 
 // The reason backs up check's line above it, and a garden has the very pair that the line names.

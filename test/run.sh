@@ -35,6 +35,20 @@ for level in apprentice journeyman master; do
     grep -q 'One way that it could be' out
     grep -qE '^(It could have been like this|Your records had ruled it out|This is how it really was):' out
     if grep -E 'no such plant|.{81}' out; then exit 1; fi
+
+    # And so does every page, with the longest marks on every plant and bulb.
+    play < /dev/null | awk '
+      /^bulb [0-9]/ { names[$2]; next }
+      / x |  -  / { names[$1] }
+      END {
+        for (name in names) print "note", name, "RR/RB/RY/BB/BY/YY DD/DW/WW"
+        for (name in names) print "show", name
+        for (name in names) print "note", name, "RR/RB/RY/BB/BY DD/WW"
+        print "ledger"; print "check"
+      }' > moves
+    play < moves > out
+    grep -q '^    with ' out
+    if grep -E 'no such plant|.{81}' out; then exit 1; fi
   done
 done
 
