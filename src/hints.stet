@@ -11,6 +11,7 @@ pub type Hint = step(Step) | record(Size) | bulb(Size)
 // conclusion alone, since a new record can change its words and its reasons.
 pub fn Hint.covers(self, later: Hint) -> Bool {
   claim if self == later { result }
+  claim if self is not :step(_) or later is not :step(_) { result == (self == later) }
 
   // A step is new if it's about another plant or trait, or rules out a pair that this one left.
   claim if self is :step(had) and later is :step(step) {
