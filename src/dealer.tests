@@ -1,3 +1,4 @@
+import ./helpers { ask, ask_on_one_line, subsets }
 import ./model
 import ./session { Session }
 
@@ -62,16 +63,11 @@ test "by the model, every plant and bulb has a gene of each pair from each of tw
 // Expects that whichever records prove the answer, `why` takes at least that many `steps`, of which
 // at least `upward` go from a child to its parent.
 fn expect_hard_proofs(dealt: Puzzle, steps: Int, upward: Int) {
-  var sessions: List<Session> = [Session(dealt)]
-  for plant in dealt.opening.plants_marked(:withheld) {
-    var buyers = copy sessions
-    for edit buyer in buyers { _ = buyer.ask("buy {dealt.opening.name(plant)}") }
-    sessions.append(buyers)
-  }
-
   var proofs = List<Text>()
-  for edit session in sessions {
-    reply = session.ask("why {dealt.opening.name(dealt.answer)}")
+  for records in subsets(dealt.opening.plants_marked(:withheld)) {
+    var session = Session(dealt)
+    for plant in records { _ = ask(edit session, "buy {dealt.opening.name(plant)}") }
+    reply = ask_on_one_line(edit session, "why {dealt.opening.name(dealt.answer)}")
     if reply.starts_with("Your records prove") { proofs.push(reply) }
   }
 
@@ -79,12 +75,6 @@ fn expect_hard_proofs(dealt: Puzzle, steps: Int, upward: Int) {
   for words in proofs {
     expect words.count(" * ") >= steps and words.count(" took one ") >= upward
   }
-}
-
-// Returns the reply on one line.
-fn Session.ask(edit self, line: Str) -> Text {
-  reply = @reply(line) else panic("no reply")
-  reply.words().list().join(" ")
 }
 
 test "at each level, why's proof is long and hard enough, whichever records are held" {
@@ -102,5 +92,6 @@ test "a journeyman's proof isn't as easy as an apprentice's, whichever records a
 test "a seed whose puzzle is hard enough keeps it" {
   dealt = deal(:journeyman, 10028)
   var session = Session(dealt)
-  expect dealt.prize == :deep(:red) and session.ask("hint").contains("So Floris must carry R.")
+  expect dealt.prize == :deep(:red)
+  expect ask_on_one_line(edit session, "hint").contains("So Floris must carry R.")
 }

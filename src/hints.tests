@@ -1,84 +1,77 @@
 // What hints cost, as the player reads it.
 import ./dealer { Level }
-import ./reader { around }
+import ./helpers { around, ask, ask_on_one_line, on_one_line, type_lines }
+import ./samples { seed_32 }
 import ./session { Session }
-
-// In this puzzle, Griet's record proves bulb 1, in three steps.
-fn seed_32(lines: [Str] = []) -> Session {
-  var session = Session(dealer.deal(:apprentice, 32))
-  for line in lines { _ = session.ask(line) }
-  session
-}
-
-fn Session.ask(edit self, line: Str) -> Text { @reply(line) else panic("no reply") }
-
-fn on_one_line(text: Str) -> Text { text.words().list().join(" ") }
 
 fn receipt(purse: Int) -> Text { "You pay 10 guilders. Purse: {purse} guilders." }
 
 test "a hint is paid for once, and doesn't raise the next record's fee" {
   var session = seed_32()
   whisper = "The clerk whispers that Griet's record is worth its fee."
-  expect session.ask("hint") == "{whisper}\n{receipt(360)}"
-  expect session.ask("hint") == whisper
+  expect ask(edit session, "hint") == "{whisper}\n{receipt(360)}"
+  expect ask(edit session, "hint") == whisper
 
-  bought = session.ask("buy Griet")
+  bought = ask(edit session, "buy Griet")
   expect bought.starts_with("You pay 20 guilders.")
   expect bought.ends_with("Purse: 340 guilders. Next record: 40.")
 }
 
 test "each step is paid for, and so is the bulb's name" {
-  var session = seed_32(["hint", "buy Griet"])
+  var session = seed_32()
+  type_lines(edit session, ["hint", "buy Griet"])
   for purse in [330, 320, 310] {
-    expect session.ask("hint").ends_with("\n(Penciled in.)\n{receipt(purse)}")
+    expect ask(edit session, "hint").ends_with("\n(Penciled in.)\n{receipt(purse)}")
   }
 
-  expect session.ask("hint")
+  expect ask(edit session, "hint")
     == "Your records prove that bulb 1 will bloom deep red.\n{receipt(300)}"
 
-  spring = on_one_line(session.ask("choose 1"))
+  spring = ask_on_one_line(edit session, "choose 1")
   expect spring.contains("go home with 1,100 guilders. You took 5 hints and")
   expect spring.ends_with("The proof can be made with 1 (Griet). Hints cost you 50 guilders.")
 }
 
 test "check and why are free, and count as hints" {
-  var session = seed_32(["buy Griet", "note Griet RR", "check", "why 1"])
-  expect session.ask("ledger").contains("Purse: 350 guilders.")
+  var session = seed_32()
+  type_lines(edit session, ["buy Griet", "note Griet RR", "check", "why 1"])
+  expect ask(edit session, "ledger").contains("Purse: 350 guilders.")
 
-  spring = on_one_line(session.ask("choose 1"))
+  spring = ask_on_one_line(edit session, "choose 1")
   expect spring.contains("go home with 1,150 guilders. You took 2 hints and")
   expect spring.ends_with("The proof can be made with 1 (Griet).")
 }
 
 test "a step is paid for once, whatever it was penciled in over" {
-  var session = seed_32(["buy Griet", "note Griet BB"])
-  first = session.ask("hint")
+  var session = seed_32()
+  type_lines(edit session, ["buy Griet", "note Griet BB"])
+  first = ask(edit session, "hint")
   step = first.cut_text("\n(").0
   expect first == "{step}\n(Penciled in over your BB, which wasn't certain.)\n{receipt(340)}"
 
-  _ = session.ask("erase Griet")
-  expect session.ask("hint") == "{step}\n(Penciled in.)"
-  expect session.ask("show Griet").starts_with("Griet deep red [RR]")
+  _ = ask(edit session, "erase Griet")
+  expect ask(edit session, "hint") == "{step}\n(Penciled in.)"
+  expect ask(edit session, "show Griet").starts_with("Griet deep red [RR]")
 
-  spring = on_one_line(session.ask("choose 2"))
+  spring = ask_on_one_line(edit session, "choose 2")
   expect spring.contains("go home with 141 guilders. You took 1 hint and")
   expect spring.ends_with("Hints cost you 10 guilders.")
 }
 
 test "a step is paid for once, though a record changes its words" {
   var session = Session(dealer.deal(:apprentice, 1322))
-  expect on_one_line(session.ask("hint")).contains("So their child Griet must be YY.")
-  expect session.ask("buy Griet").contains("Purse: 340 guilders.")
+  expect ask_on_one_line(edit session, "hint").contains("So their child Griet must be YY.")
+  expect ask(edit session, "buy Griet").contains("Purse: 340 guilders.")
 
-  _ = session.ask("erase Griet")
-  again = session.ask("hint")
+  _ = ask(edit session, "erase Griet")
+  again = ask(edit session, "hint")
   expect on_one_line(again).ends_with("So their child Griet (white) must be YY. (Penciled in.)")
 
-  _ = session.ask("note Griet BB")
-  expect session.ask("hint")
+  _ = ask(edit session, "note Griet BB")
+  expect ask(edit session, "hint")
     == again.replace("(Penciled in.)", "(Penciled in over your BB, which wasn't certain.)")
 
-  spring = on_one_line(session.ask("choose 1"))
+  spring = ask_on_one_line(edit session, "choose 1")
   expect spring.contains("go home with 1,140 guilders. You took 1 hint and")
   expect spring.ends_with("Hints cost you 10 guilders.")
 }
@@ -86,46 +79,50 @@ test "a step is paid for once, though a record changes its words" {
 test "a step that narrows a plant further is new" {
   var session = Session(dealer.deal(:journeyman, 4))
   for (conclusion, purse) in [("carry R", 440), ("be RB", 430)] {
-    expect on_one_line(session.ask("hint"))
+    expect ask_on_one_line(edit session, "hint")
       .ends_with("So Anna must {conclusion}. (Penciled in.) {receipt(purse)}")
   }
 }
 
 test "a step that says less than an earlier hint did isn't new" {
   var session = Session(dealer.deal(:journeyman, 4))
-  _ = session.ask("note Anna R?")
-  expect on_one_line(session.ask("hint"))
+  _ = ask(edit session, "note Anna R?")
+  expect ask_on_one_line(edit session, "hint")
     .ends_with("So Anna must be RB. (Penciled in.) {receipt(440)}")
 
-  _ = session.ask("erase Anna")
-  expect on_one_line(session.ask("hint")).ends_with("So Anna must carry R. (Penciled in.)")
-  expect on_one_line(session.ask("choose 1")).contains("You took 1 hint and")
+  _ = ask(edit session, "erase Anna")
+  expect ask_on_one_line(edit session, "hint").ends_with("So Anna must carry R. (Penciled in.)")
+  expect ask_on_one_line(edit session, "choose 1").contains("You took 1 hint and")
 }
 
 test "a refused hint is free" {
   var session = seed_32()
-  expect session.ask("hint Griet") == "Type hint by itself."
-  expect session.ask("ledger").contains("Purse: 370 guilders.")
+  expect ask(edit session, "hint Griet") == "Type hint by itself."
+  expect ask(edit session, "ledger").contains("Purse: 370 guilders.")
 }
 
 test "a hint is still new after why has said as much" {
-  var session = seed_32(["buy Griet", "why Griet RR", "why 1"])
-  for purse in [340, 330, 320, 310] { expect session.ask("hint").ends_with(receipt(purse)) }
+  var session = seed_32()
+  type_lines(edit session, ["buy Griet", "why Griet RR", "why 1"])
+  for purse in [340, 330, 320, 310] { expect ask(edit session, "hint").ends_with(receipt(purse)) }
 }
 
 test "after five fees, new hints are free, and every record and a bulb can still be bought" {
   puzzle = dealer.deal(:master, 32)
   var session = Session(puzzle)
   for plant in puzzle.opening.plants_marked(:withheld) {
-    _ = session.ask("buy {puzzle.opening.name(plant)}")
+    _ = ask(edit session, "buy {puzzle.opening.name(plant)}")
   }
 
-  for purse in [240, 230, 220, 210, 200] { expect session.ask("hint").ends_with(receipt(purse)) }
-  for _ in 0..5 { expect session.ask("hint").ends_with("(Penciled in.)") }
-  bulb = puzzle.opening.name(puzzle.answer)
-  expect session.ask("hint") == "Your records prove that {bulb} will bloom {puzzle.prize}."
+  for purse in [240, 230, 220, 210, 200] {
+    expect ask(edit session, "hint").ends_with(receipt(purse))
+  }
 
-  spring = on_one_line(session.ask("choose {bulb}"))
+  for _ in 0..5 { expect ask(edit session, "hint").ends_with("(Penciled in.)") }
+  bulb = puzzle.opening.name(puzzle.answer)
+  expect ask(edit session, "hint") == "Your records prove that {bulb} will bloom {puzzle.prize}."
+
+  spring = ask_on_one_line(edit session, "choose {bulb}")
   expect spring.contains("go home with 1,000 guilders. You took 11 hints and")
   expect spring.ends_with("Hints cost you 50 guilders.")
 }
@@ -135,12 +132,15 @@ test "the story ends with the fee, and the help gives it too" {
   fee = "Your first five new hints cost 10 guilders each, and the rest are free."
   story = on_one_line(session.opening().cut_text("\n\n").0)
   expect story.ends_with("ruling out the others. {fee}")
-  expect on_one_line(session.ask("help"))
+  expect ask_on_one_line(edit session, "help")
     .ends_with("by its number. {fee} Asking check or why is always free.")
 
-  for name in ["Bram", "Cato", "Maarten"] { _ = session.ask("buy {name}") }
-  for purse in [540, 530, 520, 510, 500] { expect session.ask("hint").ends_with(receipt(purse)) }
-  expect session.ask("hint").ends_with("(Penciled in.)")
+  for name in ["Bram", "Cato", "Maarten"] { _ = ask(edit session, "buy {name}") }
+  for purse in [540, 530, 520, 510, 500] {
+    expect ask(edit session, "hint").ends_with(receipt(purse))
+  }
+
+  expect ask(edit session, "hint").ends_with("(Penciled in.)")
 }
 
 const number_words: List<Text> = ["no", "one", "two", "three", "four", "five", "six", "seven"]
@@ -157,11 +157,11 @@ fn advertised_fee(page: Str, nth: Int) -> Int {
 test "each new hint costs what the opening and the help say, whichever records are bought" {
   puzzle = dealer.deal(each(Level.all), each(30..33))
   var session = Session(puzzle), heard = Set<Text>()
-  pages = [session.opening(), session.ask("help")]
+  pages = [session.opening(), ask(edit session, "help")]
   for plant in puzzle.opening.plants_marked(:withheld) {
-    _ = session.ask("buy {puzzle.opening.name(plant)}")
+    _ = ask(edit session, "buy {puzzle.opening.name(plant)}")
     for _ in 0..4 {
-      (hint, paid) = session.ask("hint").cut_text("\nYou pay ")
+      (hint, paid) = ask(edit session, "hint").cut_text("\nYou pay ")
       if not heard.add(hint) { continue }
       fee = paid?.cut(' ').0.to_int() else 0
       for page in pages { expect fee == advertised_fee(page, heard.size - 1) }

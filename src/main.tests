@@ -1,5 +1,6 @@
 // These tests run the real main on a simulated machine.
 import server/scenarios { becomes_true, run_command, start_command }
+import ./helpers { ask, on_one_line }
 
 fn with_game(scene: fn()) { scenarios.run(main, autostart: false, scene) }
 
@@ -47,9 +48,7 @@ test "the program prints the session's replies for the chosen level and seed" wi
   lines: List<Text> = ["hint", "buy anna", "buy bram", "dance", "ledger", "choose 2"]
   var session = Session(dealer.deal(:journeyman, 3))
   var expected = "BEFORE THE BULB BLOOMS  (--level journeyman --seed 3)\n\n{session.opening()}\n\n"
-  for line in lines {
-    expected.add("\n{session.reply(line) else panic("no reply")}\n\n")
-  }
+  for line in lines { expected.add("\n{ask(edit session, line)}\n\n") }
 
   with_game(() => {
     expect run_command("--level journeyman --seed 3", input: lines.join("\n")).stdout == expected
@@ -65,7 +64,7 @@ fn read_tints(screen: Str) -> (Text, Text) {
     untinted.add("{before} * ")
   }
 
-  (whole, untinted.words().list().join(" "))
+  (whole, on_one_line(untinted))
 }
 
 test "a terminal shows each color's name in that color, unless NO_COLOR is set" with scenarios {
@@ -97,7 +96,7 @@ test "a terminal with 256 colors tints each flower's petals as it does its name"
 
     // Each tint is written as <160mtext>, and the spaces between the flowers are closed up.
     screen = game.terminal_output().replace("\u{1b}[0m", ">").replace("\u{1b}[38;5;", "<")
-    rows = screen.lines().map(row => row.words().list().join(" "))
+    rows = screen.lines().map(row => on_one_line(row))
     top = rows.find(`<160m|\/\/|> <117m|\/\/|> <27m|\/\/|>`) else panic("no such petals: {screen}")
     expect rows[top + 1] == `<160m|####|> <117m|::::|> <27m|####|>`
     expect rows[top + 2] == `<160m\##/> <117m\::/> <27m\##/>`

@@ -1,3 +1,5 @@
+import ./helpers { on_one_line }
+
 test "the bed shows every bulb, and points out the player's" {
   expect bed([:deep(:red), :white, :pale(:purple)], 1, :plain).lines() == [
     `    |\/\/|        |\/\/|        |\/\/|`,
@@ -29,7 +31,7 @@ fn tints(row: Str) -> List<Text> {
 test "each flower's petals have the tint of the name under it" {
   (blooms, support) = ([any_color(), any_color()], each(ColorSupport.all))
   rows = bed(blooms, each(0, 1), support).lines().map(row => copy row)
-  expect rows[7].words().list().join(" ") == "{blooms[0]} {blooms[1]}"
+  expect on_one_line(rows[7]) == "{blooms[0]} {blooms[1]}"
 
   // White's name is never tinted. Its petals are light gray where the terminal has that.
   expected = blooms.flat_map(color => {

@@ -3,10 +3,11 @@
 import random { Rng }
 import ./dealer { Level }
 import ./garden { pick }
+import ./helpers { around, ask, on_one_line, subsets_of_size }
 import ./ledger { Ledger }
 import ./model
 import ./puzzle { Puzzle }
-import ./reader { Mention, around, is_open, plant_named }
+import ./reader { Mention, is_open, plant_named }
 import ./search
 import ./session { Session }
 import ./skeptic
@@ -30,10 +31,8 @@ fn Player.new(take puzzle: Puzzle) -> Player {
   Player { session: Session(copy puzzle), held: puzzle.opening, purse, puzzle }
 }
 
-fn on_one_line(text: Str) -> Text { text.words().list().join(" ") }
-
 fn Player.ask(edit self, line: Str) -> Text {
-  reply = @session.reply(line) else panic("no reply")
+  reply = ask(edit @session, line)
   for row in reply.lines() { expect row.size <= 80 }
   reply
 }
@@ -254,7 +253,7 @@ fn Player.cheapest_proofs(self) -> List<List<Size>> {
   for_sale = @held.plants_marked(:withheld)
   bought = @puzzle.opening.plants_marked(:withheld).filter(plant => not for_sale.has(plant))
   for count in 0..=for_sale.size {
-    proofs = subsets(for_sale, count).filter(records => @is_enough(bought + records))
+    proofs = subsets_of_size(for_sale, count).filter(records => @is_enough(bought + records))
     if not proofs.is_empty() { return proofs }
   }
 
@@ -401,13 +400,7 @@ fn Player.read_accounts(self, words: Str, price: Int) {
       + "The proof can be made with {enough.size}"
 
   expect enough.all(plant => for_sale.has(plant)) and @is_enough(enough)
-  expect not subsets(for_sale, enough.size - 1).any(fewer => @is_enough(fewer))
-}
-
-fn subsets(plants: [Size], size: Int) -> List<List<Size>> {
-  if size == 0 { return [[]] }
-  first = plants.first() else return []
-  subsets(plants[1..], size - 1).map(rest => rest + [first]) + subsets(plants[1..], size)
+  expect not subsets_of_size(for_sale, enough.size - 1).any(fewer => @is_enough(fewer))
 }
 
 const scribbles: List<Text> = [
@@ -526,8 +519,8 @@ test "whichever records prove the bulb, hints explain why, and the ending's coun
   start = Player(dealer.deal(level, seed))
   for_sale = start.held.plants_marked(:withheld)
   for count in 1..=for_sale.size {
-    for records in subsets(for_sale, count) {
-      has_spare = subsets(records, count - 1).any(fewer => start.is_enough(fewer))
+    for records in subsets_of_size(for_sale, count) {
+      has_spare = subsets_of_size(records, count - 1).any(fewer => start.is_enough(fewer))
       if has_spare or not start.is_enough(records) { continue }
       var player = copy start
       for plant in records { player.buy(plant) }

@@ -1,6 +1,7 @@
 // Reads an explanation as a doubting player would, and holds each thing that it says against the
 // records in hand. What is certain is decided by the search, which is proved exact.
 import ./genes { Pair }
+import ./helpers { around }
 import ./ledger { Fact, Ledger }
 import ./model
 import ./search
@@ -27,12 +28,6 @@ pub fn is_certain(held: Ledger, plant: Size, letters: [Text]) -> Bool {
 
 pub fn is_open(held: Ledger, plant: Size, pair: Str) -> Bool {
   not is_certain(held, plant, model.pairs_like(pair).filter(other => other != pair))
-}
-
-// Returns the words before and after `middle`.
-pub fn around(words: Str, middle: Str) -> (Text, Text) {
-  (before, some(after)) = words.cut_text(middle) else panic("no `{middle}` in: {words}")
-  (before, after)
 }
 
 // Reads "Cato", "Cato (deep red)", "Cato (RR/RY)" or "Cato (deep red, RR/RY)".

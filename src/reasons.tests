@@ -1,8 +1,7 @@
 import ./dealer
 import ./genes { Trait }
-import ./ledger { Entry }
 import ./marks
-import ./samples { cross, founder, purple_family }
+import ./samples { cross, founder, hard_family, purple_family }
 
 fn ask(ledger: Ledger, plant: Size, mark: Str) -> Answer {
   for_mark(ledger, marks.parse(mark, plant) else panic("not a mark"))
@@ -27,20 +26,8 @@ test "a white bloom settles the dye, but not the hue" {
   expect ask(ledger, 0, "Y?") is :certain(:steps([_]))
 }
 
-// One parent is RY and the other BY, but no step can say which. So no child of theirs is RR.
-fn hard_family() -> List<Entry> {
-  unknown = Entry { parents: none, bloom: :lost }
-  [
-    unknown,
-    unknown,
-    cross(0, 1, :seen(:deep(:yellow))),
-    cross(0, 1, :seen(:deep(:purple))),
-    cross(0, 1, :seen(:deep(:red))),
-  ]
-}
-
 test "what only the search can see has no steps" {
-  ledger = Ledger { entries: hard_family() }
+  ledger = hard_family()
   expect ask(ledger, 4, "RY") == :certain(:every_bed)
   expect ask(ledger, 4, "RR") == :ruled_out(:every_bed)
 }

@@ -1,7 +1,9 @@
-// Ledgers for tests.
+// Ledgers, puzzles and games for tests.
+import ./dealer
 import ./genes { Color, Genome, Pair }
 import ./ledger { Bloom, Entry, Ledger, Parents }
 import ./puzzle { Puzzle }
+import ./session { Session }
 
 pub fn founder(color: Color) -> Entry { Entry { parents: none, bloom: :seen(color) } }
 
@@ -36,3 +38,26 @@ pub fn purple_puzzle() -> Puzzle {
   opening.mark(1, :withheld)
   Puzzle.checked(opening, bed_with(:bb, :rb), :deep(:purple)) else panic("the sample is fair")
 }
+
+// A yellow child takes a Y from both parents, so its purple sibling shows that one is RY and the
+// other BY, but no step can say which. Either way, no child of theirs is RR.
+pub fn hard_family() -> Ledger {
+  unknown = Entry { parents: none, bloom: :lost }
+  Ledger {
+    entries: [
+      unknown,
+      unknown,
+      cross(0, 1, :seen(:deep(:yellow))),
+      cross(0, 1, :seen(:deep(:purple))),
+      cross(0, 1, :seen(:deep(:red))),
+    ],
+  }
+}
+
+pub fn purple_game() -> Session { Session(purple_puzzle()) }
+
+// Cato and Bram have three children. Bram's and Griet's records are for sale, and Hugo's is lost.
+pub fn seed_2() -> Session { Session(dealer.deal(:apprentice, 2)) }
+
+// Dirk's record is lost. Griet's proves bulb 1 in three steps, and Hugo's rules out the others.
+pub fn seed_32() -> Session { Session(dealer.deal(:apprentice, 32)) }

@@ -3,7 +3,7 @@ import ./deduction { Findings }
 import ./genes { Hue }
 import ./ledger { Bloom, Entry }
 import ./model
-import ./samples { cross, purple_family }
+import ./samples { cross, hard_family, purple_family }
 
 // These are inbred, and many contradict themselves.
 fn random_ledger(seed: Int) -> Ledger {
@@ -54,20 +54,8 @@ test "an exception is a whole bed that fits the records" {
   expect ledger.agrees_with(bed) and bed[4].color() == :deep(:red)
 }
 
-// A yellow child takes a Y from both parents, so its purple sibling shows that one is RY and the
-// other BY, but not which. Either way, no child of theirs is RR.
 test "the search sees what simple steps miss" {
-  unknown = Entry { parents: none, bloom: :lost }
-  ledger = Ledger {
-    entries: [
-      unknown,
-      unknown,
-      cross(0, 1, :seen(:deep(:yellow))),
-      cross(0, 1, :seen(:deep(:purple))),
-      cross(0, 1, :seen(:deep(:red))),
-    ],
-  }
-
+  ledger = hard_family()
   expect Findings(ledger).hue.facts[4].pairs == [:rr, :ry]
   expect exception_to(ledger, Fact { plant: 4, trait: :hue, pairs: [:ry] }) is none
 }

@@ -1,12 +1,12 @@
 import ./dealer { Level }
-import ./reader { around }
-import ./samples { purple_puzzle }
+import ./helpers { around, ask, ask_on_one_line, on_one_line, type_lines }
+import ./samples { purple_game, seed_2, seed_32 }
 
 // Returns the reply to the last line, with its line breaks as spaces.
 fn said(lines: [Str]) -> Text { last_reply(lines).replace("\n", " ") }
 
 fn last_reply(lines: [Str]) -> Text {
-  var session = Session(purple_puzzle()), reply = ""
+  var session = purple_game(), reply = ""
   for line in lines { reply = session.reply(line) else "" }
   reply
 }
@@ -28,7 +28,7 @@ test "a bought record goes into the ledger" {
 }
 
 test "the rules come with the opening, and can be read again" {
-  expect Session(purple_puzzle()).opening().contains(pages.rules)
+  expect purple_game().opening().contains(pages.rules)
   expect last_reply(["rules"]) == pages.rules
   expect last_reply([each("help", "?")]) == commands.help
 }
@@ -53,9 +53,9 @@ test "a mistake is explained, and changes nothing" {
     ("check", "You haven't penciled anything in yet."),
     ("quit it", "Type quit by itself."),
   )
-  var session = Session(purple_puzzle())
+  var session = purple_game()
   expect session.reply(line) == reply
-  expect session == Session(purple_puzzle())
+  expect session == purple_game()
 }
 
 test "the ending tells proof from guesswork, and settles the accounts" {
@@ -77,13 +77,6 @@ test "a mark replaces the last one for its trait, and stays until it's erased" {
   expect not said(["note c dd r", "erase c", "ledger"]).contains("DD")
 }
 
-// In this puzzle, Dirk's record is lost. Griet's proves bulb 1, and Hugo's rules out the others.
-fn seed_32() -> Session { Session(dealer.deal(:apprentice, 32)) }
-
-fn on_one_line(text: Str) -> Text { text.words().list().join(" ") }
-
-fn Session.answer(edit self, line: Str) -> Text { on_one_line(@reply(line) else panic("no reply")) }
-
 test "each level has its own starting purse" {
   (level, purse) = each((Level.apprentice, 370), (Level.journeyman, 450), (Level.master, 670))
   expect Session(dealer.deal(level, 32))
@@ -93,34 +86,33 @@ test "each level has its own starting purse" {
 
 test "a bare letter given twice is a pair" {
   var session = seed_32()
-  expect session.answer("note Dirk Y Y") == "Dirk: YY"
-  expect session.answer("check")
+  expect ask_on_one_line(edit session, "note Dirk Y Y") == "Dirk: YY"
+  expect ask_on_one_line(edit session, "check")
     == "Dirk YY: possible, but not certain. By your records it could be RY."
-  expect session.answer("note dirk y d y d") == "Dirk: YY DD"
-  expect session.answer("note bulb 1 R R") == "bulb 1: RR"
-  expect session.answer("note Elsje RY/YY Y Y") == "Elsje: YY"
+  expect ask_on_one_line(edit session, "note dirk y d y d") == "Dirk: YY DD"
+  expect ask_on_one_line(edit session, "note bulb 1 R R") == "bulb 1: RR"
+  expect ask_on_one_line(edit session, "note Elsje RY/YY Y Y") == "Elsje: YY"
 }
 
 test "other repeats of a letter don't add up" {
   var session = seed_32()
   for words in ["Y? Y?", "Y Y?", "Y", "Y", "Y?/Y? Y"] {
-    expect session.answer("note Dirk {words}") == "Dirk: Y?"
+    expect ask_on_one_line(edit session, "note Dirk {words}") == "Dirk: Y?"
   }
 
-  expect session.answer("note Dirk Y R") == "Dirk: RY"
-  expect session.answer("note Dirk RY Y") == "Dirk: RY"
+  expect ask_on_one_line(edit session, "note Dirk Y R") == "Dirk: RY"
+  expect ask_on_one_line(edit session, "note Dirk RY Y") == "Dirk: RY"
 }
 
 test "a note with too many genes for a pair is refused, and changes no mark" {
   var session = seed_32()
-  _ = session.answer("note Dirk RY DW")
+  _ = ask_on_one_line(edit session, "note Dirk RY DW")
   for words in ["Y Y Y", "D D Y Y R", "RY Y Y"] {
-    expect session.answer("note Dirk {words}") == "No pair of genes fits all those marks."
-    expect session.answer("ledger").contains("Dirk - (record lost) RY DW Elsje")
+    expect ask_on_one_line(edit session, "note Dirk {words}")
+      == "No pair of genes fits all those marks."
+    expect ask_on_one_line(edit session, "ledger").contains("Dirk - (record lost) RY DW Elsje")
   }
 }
-
-fn seed_2() -> Session { Session(dealer.deal(:apprentice, 2)) }
 
 test "a bare letter beside a slash is refused, changes no mark, and doesn't count as a hint" {
   line = each(
@@ -151,8 +143,8 @@ test "ruling out the other bulbs pays half, as a guess does, and the opening say
     .contains("A lucky guess gets half, and so does a bulb found only by ruling out the others.")
 
   (buys_hugo, purse) = each((true, 650), (false, 670))
-  if buys_hugo { _ = session.answer("buy Hugo") }
-  spring = session.answer("choose 1")
+  if buys_hugo { _ = ask_on_one_line(edit session, "buy Hugo") }
+  spring = ask_on_one_line(edit session, "choose 1")
   expect spring.contains(
     "Yours is deep red! It was the certain bulb, but the buyer pays in full only for records that "
       + "prove its color, and yours left room for deep blue."
@@ -163,8 +155,8 @@ test "ruling out the other bulbs pays half, as a guess does, and the opening say
 
 test "a record that proves the bulb's own color pays in full" {
   var session = seed_32()
-  _ = session.answer("buy Griet")
-  spring = session.answer("choose 1")
+  _ = ask_on_one_line(edit session, "buy Griet")
+  spring = ask_on_one_line(edit session, "choose 1")
   expect spring.contains(
     "Yours is deep red, as your records proved that it had to be. Well reasoned!"
   )
@@ -212,8 +204,8 @@ test "check wraps a long line" {
 
 test "show breaks a child's long line after its comma" {
   var session = seed_2()
-  for line in ["note Griet RR/RB/RY/BB/BY D?", "note Bram RR/RY D?"] { _ = session.reply(line) }
-  page = session.reply("show Cato") else panic("no reply")
+  type_lines(edit session, ["note Griet RR/RB/RY/BB/BY D?", "note Bram RR/RY D?"])
+  page = ask(edit session, "show Cato")
   expect "Children{around(page, "Children").1}" == """
     Children
       Griet (record for sale) [RR/RB/RY/BB/BY D?],

@@ -1,9 +1,8 @@
 // Reads a whole reply to `why`, and expects it to be one that the records in hand call for.
+import ./helpers { around, on_one_line }
 import ./ledger { Ledger }
 import ./model
-import ./reader { Mention, around, is_open }
-
-fn on_one_line(text: Str) -> Text { text.words().list().join(" ") }
+import ./reader { Mention, is_open }
 
 fn open_pairs(held: Ledger, plant: Size, all_pairs: [Text]) -> List<Text> {
   all_pairs.filter(pair => is_open(held, plant, pair))

@@ -1,29 +1,23 @@
 import ./dealer { Level }
+import ./helpers { around, ask, ask_on_one_line, on_one_line, subsets, type_lines }
 import ./model
-import ./reader { around }
+import ./samples { seed_32 }
 import ./session { Session }
 import ./skeptic
 
-// In this puzzle, Dirk's record is lost. Griet's proves bulb 1, and Hugo's rules out the others.
-fn seed_32() -> Session { Session(dealer.deal(:apprentice, 32)) }
-
-fn Session.ask(edit self, line: Str) -> Text { @reply(line) else panic("no reply") }
-
-fn on_one_line(text: Str) -> Text { text.words().list().join(" ") }
-
 test "a mark that needs no steps gets a sentence" {
   var session = seed_32()
-  expect session.ask("why Floris YY") == "Floris YY: certain.\nFloris bloomed deep yellow."
-  expect session.ask("why Floris R")
+  expect ask(edit session, "why Floris YY") == "Floris YY: certain.\nFloris bloomed deep yellow."
+  expect ask(edit session, "why Floris R")
     == "Floris R?: your records rule that out.\nFloris bloomed deep yellow."
-  expect session.ask("why Floris DD/DW/WW")
+  expect ask(edit session, "why Floris DD/DW/WW")
     == "Floris DD/DW/WW: certain.\nThat's true of every tulip."
 }
 
 test "steps explain each pair, hue first, and leave the marks and the purse alone" {
   var session = seed_32()
-  before = session.ask("ledger")
-  expect session.ask("why dirk d y") == """
+  before = ask(edit session, "ledger")
+  expect ask(edit session, "why dirk d y") == """
     Dirk Y?: certain.
       * Floris (deep yellow, YY) took one hue gene from Dirk. So Dirk must carry
         Y.
@@ -32,12 +26,12 @@ test "steps explain each pair, hue first, and leave the marks and the purse alon
       * Floris (deep yellow, DD) took one dye gene from Dirk. So Dirk must carry
         D.
     """
-  expect session.ask("why Ida Y?") == """
+  expect ask(edit session, "why Ida Y?") == """
     Ida Y?: your records rule that out.
       * Bram (pale purple, RB) can pass on only R or B, and Anna (pale purple, RB)
         can pass on only R or B. So their child Ida (white) must lack Y.
     """
-  expect session.ask("ledger") == before and before.contains("Purse: 370 guilders.")
+  expect ask(edit session, "ledger") == before and before.contains("Purse: 370 guilders.")
 }
 
 const dirk_yy = """
@@ -58,34 +52,34 @@ const dirk_yy = """
 
 test "a mark that's only possible gets a garden in which it fails" {
   var session = seed_32()
-  expect session.ask("why Dirk Y Y") == dirk_yy
+  expect ask(edit session, "why Dirk Y Y") == dirk_yy
 }
 
 test "a name alone asks about its marks, a repeat counts once, and a refusal doesn't count" {
   var session = seed_32()
   for line in ["why", "why Dirk"] {
-    expect session.ask(line) == "Name a plant and its genes, as in: why Anna RB D?"
+    expect ask(edit session, line) == "Name a plant and its genes, as in: why Anna RB D?"
   }
 
   for line in ["why Zed RR", "why Zed", "why 4", "why bulb"] {
-    expect session.ask(line) == "The ledger has no such plant."
+    expect ask(edit session, line) == "The ledger has no such plant."
   }
 
-  expect session.ask("why Dirk Y Y Y") == "No pair of genes fits all those marks."
-  expect session.ask("why Dirk red") == "A mark looks like RB, DW, RR/RY, R? or -Y."
+  expect ask(edit session, "why Dirk Y Y Y") == "No pair of genes fits all those marks."
+  expect ask(edit session, "why Dirk red") == "A mark looks like RB, DW, RR/RY, R? or -Y."
   expect session == seed_32()
 
-  _ = session.ask("note Dirk YY")
-  expect session.ask("why Dirk") == dirk_yy
-  expect session.ask("why d yy") == dirk_yy
-  expect on_one_line(session.ask("choose 1")).contains("You took 1 hint and")
+  _ = ask(edit session, "note Dirk YY")
+  expect ask(edit session, "why Dirk") == dirk_yy
+  expect ask(edit session, "why d yy") == dirk_yy
+  expect ask_on_one_line(edit session, "choose 1").contains("You took 1 hint and")
 }
 
 test "what simple steps can't reach is said to be so" {
   reason = "No simple steps show it, but every garden that fits your records agrees."
   var apprentice = Session(dealer.deal(:apprentice, 3)), master = Session(dealer.deal(:master, 5))
-  expect apprentice.ask("why 1 RB") == "bulb 1 RB: your records rule that out.\n{reason}"
-  expect master.ask("why Cato RR") == "Cato RR: your records rule that out.\n{reason}"
+  expect ask(edit apprentice, "why 1 RB") == "bulb 1 RB: your records rule that out.\n{reason}"
+  expect ask(edit master, "why Cato RR") == "Cato RR: your records rule that out.\n{reason}"
 }
 
 const bulb_1_blue = """
@@ -106,15 +100,15 @@ const bulb_1_blue = """
 
 test "a bulb alone asks about the prize, whatever is penciled" {
   var session = seed_32()
-  for line in ["note Griet RR DD", "note 1 RY DD"] { _ = session.ask(line) }
-  expect session.ask("why 1") == """
+  type_lines(edit session, ["note Griet RR DD", "note 1 RY DD"])
+  expect ask(edit session, "why 1") == """
     Your records allow bulb 1 to bloom deep red, but leave room for deep blue.
     One way that it could be, which may not be the real one:
     {bulb_1_blue}
     """
 
-  _ = session.ask("buy Griet")
-  expect session.ask("why bulb 1") == """
+  _ = ask(edit session, "buy Griet")
+  expect ask(edit session, "why bulb 1") == """
     Your records prove that bulb 1 will bloom deep red.
       * Bram (pale purple, RB) can pass on only R or B, and Anna (pale purple, RB)
         can pass on only R or B. So their child Griet (deep red, RR/RY) must be
@@ -125,7 +119,7 @@ test "a bulb alone asks about the prize, whatever is penciled" {
         pass on only D. So their child bulb 1 must be DD.
     """
 
-  spring = on_one_line(session.ask("choose 1"))
+  spring = ask_on_one_line(edit session, "choose 1")
   expect spring.contains("Well reasoned! The clerk's records read:")
   expect spring.contains("go home with 1,150 guilders. You took 2 hints and")
 }
@@ -137,24 +131,24 @@ const bulb_3_steps = """
 
 test "a bulb is ruled out by one pair, and the ending gives the same reason" {
   var session = seed_32()
-  _ = session.ask("buy Hugo")
-  expect session.ask("why 3")
+  _ = ask(edit session, "buy Hugo")
+  expect ask(edit session, "why 3")
     == "Your records prove that bulb 3 won't bloom deep red.\n{bulb_3_steps}"
 
-  spring = session.ask("choose 3")
+  spring = ask(edit session, "choose 3")
   expect spring.contains("onion.\n\nYour records had ruled it out:\n{bulb_3_steps}\n\nThe clerk's")
   expect on_one_line(spring).contains("go home with 151 guilders. You took 1 hint and")
 }
 
 test "an unproved bulb that blooms prized is shown the garden in which it doesn't" {
   var session = seed_32()
-  expect session.ask("choose 1")
+  expect ask(edit session, "choose 1")
     .contains("room for deep blue.\n\nIt could have been like this:\n{bulb_1_blue}\n\nThe clerk's")
 }
 
 test "a wrong bulb that the records allowed is shown the real genes" {
   var session = seed_32()
-  spring = session.ask("choose 2")
+  spring = ask(edit session, "choose 2")
   expect on_one_line(spring).contains("You took 0 hints and")
   table = around(around(spring, "onion.\n\nThis is how it really was:\n").1, "\n\nThe clerk's").0
   rows = table.lines().map(row => on_one_line(row))
@@ -171,12 +165,12 @@ fn ask_of_every_plant(level: Level, seed: Int, words: [Text]) {
   for held in [puzzle.opening, puzzle.complete] {
     var session = Session(copy puzzle)
     for plant, entry in held.entries {
-      if entry != puzzle.opening.entries[plant] { _ = session.ask("buy {held.name(plant)}") }
+      if entry != puzzle.opening.entries[plant] { _ = ask(edit session, "buy {held.name(plant)}") }
     }
 
     for plant in 0..held.entries.size {
       for word in words {
-        reply = session.ask("why {held.name(plant)} {word}")
+        reply = ask(edit session, "why {held.name(plant)} {word}")
         skeptic.read_about_mark(held, plant, model.pairs_meant(word), reply)
       }
     }
@@ -184,9 +178,7 @@ fn ask_of_every_plant(level: Level, seed: Int, words: [Text]) {
 }
 
 test "every mark that can be made gets a sound reason" {
-  all_pairs = each(model.hue_pairs, model.dye_pairs)
-  var choices: List<List<Text>> = [[]]
-  for pair in all_pairs { choices.append(choices.map(chosen => chosen + [pair])) }
+  choices = subsets(each(model.hue_pairs, model.dye_pairs))
   ask_of_every_plant(:apprentice, each(3, 32), choices[1..].map(pairs => pairs.join("/")))
 }
 
@@ -199,12 +191,7 @@ test "and so do the usual marks at each level" {
 test "whichever records are held, every bulb gets a sound reason" {
   set_time_limit(120s)
   puzzle = dealer.deal(each(Level.all), each(3..6))
-  var choices: List<List<Size>> = [[]]
-  for plant in puzzle.opening.plants_marked(:withheld) {
-    choices.append(choices.map(chosen => chosen + [plant]))
-  }
-
-  for records in choices {
+  for records in subsets(puzzle.opening.plants_marked(:withheld)) {
     held = puzzle.with_records(copy puzzle.opening, records)
     for bulb in held.bulbs() {
       skeptic.read_about_bulb(held, bulb, "{puzzle.prize}", about_bulb(held, bulb, puzzle.prize))
@@ -216,17 +203,17 @@ test "asking why doesn't change which hints come" {
   var asked = seed_32(), plain = seed_32()
   for line in ["hint", "buy Griet", "hint", "hint", "hint", "hint", "check"] {
     for question in ["why Griet RR", "why 1 RY DD", "why 1", "why Griet"] {
-      _ = asked.ask(question)
+      _ = ask(edit asked, question)
     }
 
-    expect asked.ask(line) == plain.ask(line)
+    expect ask(edit asked, line) == ask(edit plain, line)
   }
 }
 
 test "the opening and the help tell of why" {
   var session = seed_32()
   expect session.opening().ends_with("hint, why, choose NUMBER or help.")
-  help = session.ask("help")
+  help = ask(edit session, "help")
   expect help.lines().any(line => line.starts_with("why ") and line.ends_with("(counts as a hint)"))
   expect "{session.opening()}\n{help}".lines().all(line => line.size <= 80)
 }
