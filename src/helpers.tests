@@ -29,3 +29,9 @@ pub fn ask_on_one_line(edit session: Session, line: Str) -> Text {
 pub fn type_lines(edit session: Session, lines: [Str]) {
   for line in lines { _ = ask(edit session, line) }
 }
+
+pub fn last_reply(take session: Session, lines: [Str]) -> Text {
+  var reply = ""
+  for line in lines { reply = session.reply(line) else "" }
+  reply
+}

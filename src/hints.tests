@@ -1,170 +1,91 @@
-// What hints cost, as the player reads it.
+// Which hint comes. What it costs is tested in fees.tests.
 import ./dealer { Level }
-import ./helpers { around, ask, ask_on_one_line, on_one_line, type_lines }
-import ./samples { seed_32 }
+import ./helpers { around, ask, ask_on_one_line, last_reply, on_one_line }
+import ./ledger { Ledger }
+import ./model
+import ./reader { Mention }
+import ./samples { purple_game, seed_32 }
 import ./session { Session }
 
-fn receipt(purse: Int) -> Text { "You pay 10 guilders. Purse: {purse} guilders." }
-
-test "a hint is paid for once, and doesn't raise the next record's fee" {
-  var session = seed_32()
-  whisper = "The clerk whispers that Griet's record is worth its fee."
-  expect ask(edit session, "hint") == "{whisper}\n{receipt(360)}"
-  expect ask(edit session, "hint") == whisper
-
-  bought = ask(edit session, "buy Griet")
-  expect bought.starts_with("You pay 20 guilders.")
-  expect bought.ends_with("Purse: 340 guilders. Next record: 40.")
+test "a hint says nothing that depends on an unpaid record" {
+  expect last_reply(purple_game(), ["hint"])
+    == "The clerk whispers that Bram's record is worth its fee.\n"
+      + "You pay 10 guilders. Purse: 300 guilders."
+  expect on_one_line(last_reply(purple_game(), ["buy b", "hint"])).ends_with(
+    "Cato (deep red, RR/RY) must be RR. (Penciled in.) You pay 10 guilders. Purse: 280 guilders."
+  )
+  expect last_reply(purple_game(), ["buy b", "hint", "hint"])
+    == "The clerk whispers that Dirk's record is worth its fee.\n"
+      + "You pay 10 guilders. Purse: 270 guilders."
 }
 
-test "each step is paid for, and so is the bulb's name" {
-  var session = seed_32()
-  type_lines(edit session, ["hint", "buy Griet"])
-  for purse in [330, 320, 310] {
-    expect ask(edit session, "hint").ends_with("\n(Penciled in.)\n{receipt(purse)}")
-  }
-
-  expect ask(edit session, "hint")
-    == "Your records prove that bulb 1 will bloom deep red.\n{receipt(300)}"
-
-  spring = ask_on_one_line(edit session, "choose 1")
-  expect spring.contains("go home with 1,100 guilders. You took 5 hints and")
-  expect spring.ends_with("The proof can be made with 1 (Griet). Hints cost you 50 guilders.")
+test "a hint skips what the player has worked out, and corrects what they got wrong" {
+  expect last_reply(purple_game(), ["buy b", "note c rr", "hint"]).contains("Dirk's record")
+  expect last_reply(purple_game(), ["buy b", "note c ry", "hint"])
+    .ends_with("over your RY, which wasn't certain.)\nYou pay 10 guilders. Purse: 280 guilders.")
 }
 
-test "check and why are free, and count as hints" {
-  var session = seed_32()
-  type_lines(edit session, ["buy Griet", "note Griet RR", "check", "why 1"])
-  expect ask(edit session, "ledger").contains("Purse: 350 guilders.")
+test "asking why doesn't change which hints come" {
+  var asked = seed_32(), plain = seed_32()
+  for line in ["hint", "buy Griet", "hint", "hint", "hint", "hint", "check"] {
+    for question in ["why Griet RR", "why 1 RY DD", "why 1", "why Griet"] {
+      _ = ask(edit asked, question)
+    }
 
-  spring = ask_on_one_line(edit session, "choose 1")
-  expect spring.contains("go home with 1,150 guilders. You took 2 hints and")
-  expect spring.ends_with("The proof can be made with 1 (Griet).")
-}
-
-test "a step is paid for once, whatever it was penciled in over" {
-  var session = seed_32()
-  type_lines(edit session, ["buy Griet", "note Griet BB"])
-  first = ask(edit session, "hint")
-  step = first.cut_text("\n(").0
-  expect first == "{step}\n(Penciled in over your BB, which wasn't certain.)\n{receipt(340)}"
-
-  _ = ask(edit session, "erase Griet")
-  expect ask(edit session, "hint") == "{step}\n(Penciled in.)"
-  expect ask(edit session, "show Griet").starts_with("Griet deep red [RR]")
-
-  spring = ask_on_one_line(edit session, "choose 2")
-  expect spring.contains("go home with 141 guilders. You took 1 hint and")
-  expect spring.ends_with("Hints cost you 10 guilders.")
-}
-
-test "a step is paid for once, though a record changes its words" {
-  var session = Session(dealer.deal(:apprentice, 1322))
-  expect ask_on_one_line(edit session, "hint").contains("So their child Griet must be YY.")
-  expect ask(edit session, "buy Griet").contains("Purse: 340 guilders.")
-
-  _ = ask(edit session, "erase Griet")
-  again = ask(edit session, "hint")
-  expect on_one_line(again).ends_with("So their child Griet (white) must be YY. (Penciled in.)")
-
-  _ = ask(edit session, "note Griet BB")
-  expect ask(edit session, "hint")
-    == again.replace("(Penciled in.)", "(Penciled in over your BB, which wasn't certain.)")
-
-  spring = ask_on_one_line(edit session, "choose 1")
-  expect spring.contains("go home with 1,140 guilders. You took 1 hint and")
-  expect spring.ends_with("Hints cost you 10 guilders.")
-}
-
-test "a step that narrows a plant further is new" {
-  var session = Session(dealer.deal(:journeyman, 4))
-  for (conclusion, purse) in [("carry R", 440), ("be RB", 430)] {
-    expect ask_on_one_line(edit session, "hint")
-      .ends_with("So Anna must {conclusion}. (Penciled in.) {receipt(purse)}")
+    expect ask(edit asked, line) == ask(edit plain, line)
   }
 }
 
-test "a step that says less than an earlier hint did isn't new" {
-  var session = Session(dealer.deal(:journeyman, 4))
-  _ = ask(edit session, "note Anna R?")
-  expect ask_on_one_line(edit session, "hint")
-    .ends_with("So Anna must be RB. (Penciled in.) {receipt(440)}")
-
-  _ = ask(edit session, "erase Anna")
-  expect ask_on_one_line(edit session, "hint").ends_with("So Anna must carry R. (Penciled in.)")
-  expect ask_on_one_line(edit session, "choose 1").contains("You took 1 hint and")
+// Whether `check` finds a certain mark that says as much as the conclusion.
+fn is_penciled(take session: Session, complete: Ledger, conclusion: Mention) -> Bool {
+  ask(edit session, "check")
+    .lines()
+    .filter_map(line => line.strip_prefix("{complete.name(conclusion.plant)} "))
+    .filter_map(rest => rest.strip_suffix(": certain."))
+    .any(mark => conclusion.admits(model.pairs_meant(mark)))
 }
 
-test "a refused hint is free" {
-  var session = seed_32()
-  expect ask(edit session, "hint Griet") == "Type hint by itself."
-  expect ask(edit session, "ledger").contains("Purse: 370 guilders.")
-}
-
-test "a hint is still new after why has said as much" {
-  var session = seed_32()
-  type_lines(edit session, ["buy Griet", "why Griet RR", "why 1"])
-  for purse in [340, 330, 320, 310] { expect ask(edit session, "hint").ends_with(receipt(purse)) }
-}
-
-test "after five fees, new hints are free, and every record and a bulb can still be bought" {
-  puzzle = dealer.deal(:master, 32)
-  var session = Session(puzzle)
-  for plant in puzzle.opening.plants_marked(:withheld) {
-    _ = ask(edit session, "buy {puzzle.opening.name(plant)}")
-  }
-
-  for purse in [240, 230, 220, 210, 200] {
-    expect ask(edit session, "hint").ends_with(receipt(purse))
-  }
-
-  for _ in 0..5 { expect ask(edit session, "hint").ends_with("(Penciled in.)") }
-  bulb = puzzle.opening.name(puzzle.answer)
-  expect ask(edit session, "hint") == "Your records prove that {bulb} will bloom {puzzle.prize}."
-
-  spring = ask_on_one_line(edit session, "choose {bulb}")
-  expect spring.contains("go home with 1,000 guilders. You took 11 hints and")
-  expect spring.ends_with("Hints cost you 50 guilders.")
-}
-
-test "the story ends with the fee, and the help gives it too" {
-  var session = Session(dealer.deal(:master, 32))
-  fee = "Your first five new hints cost 10 guilders each, and the rest are free."
-  story = on_one_line(session.opening().cut_text("\n\n").0)
-  expect story.ends_with("ruling out the others. {fee}")
-  expect ask_on_one_line(edit session, "help")
-    .ends_with("by its number. {fee} Asking check or why is always free.")
-
-  for name in ["Bram", "Cato", "Maarten"] { _ = ask(edit session, "buy {name}") }
-  for purse in [540, 530, 520, 510, 500] {
-    expect ask(edit session, "hint").ends_with(receipt(purse))
-  }
-
-  expect ask(edit session, "hint").ends_with("(Penciled in.)")
-}
-
-const number_words: List<Text> = ["no", "one", "two", "three", "four", "five", "six", "seven"]
-
-// Returns what a page says that the player's nth new hint costs, counting from 0.
-fn advertised_fee(page: Str, nth: Int) -> Int {
-  (before, after) = around(on_one_line(page), " new hint")
-  fee = after.words().filter_map(word => word.to_int())[0]
-  (_, some(word)) = before.cut_text("Your first ") else return fee
-  count = number_words.find(word) else panic("not a number: {word}")
-  if nth < count { fee } else { 0 }
-}
-
-test "each new hint costs what the opening and the help say, whichever records are bought" {
-  puzzle = dealer.deal(each(Level.all), each(30..33))
-  var session = Session(puzzle), heard = Set<Text>()
-  pages = [session.opening(), ask(edit session, "help")]
-  for plant in puzzle.opening.plants_marked(:withheld) {
-    _ = ask(edit session, "buy {puzzle.opening.name(plant)}")
-    for _ in 0..4 {
-      (hint, paid) = ask(edit session, "hint").cut_text("\nYou pay ")
-      if not heard.add(hint) { continue }
-      fee = paid?.cut(' ').0.to_int() else 0
-      for page in pages { expect fee == advertised_fee(page, heard.size - 1) }
+// Does as the hints say, and returns the ending. `complete` is the ledger with every record.
+fn follow_hints(take session: Session, complete: Ledger) -> Text {
+  for _ in 0..100 {
+    hint = ask_on_one_line(edit session, "hint")
+    if hint.strip_prefix("The clerk whispers that ") is some(rest) {
+      expect ask(edit session, "buy {around(rest, "'s record").0}").starts_with("You pay")
+    } else if hint.strip_prefix("Your records prove that ") is some(rest) {
+      return ask_on_one_line(edit session, "choose {around(rest, " will bloom").0}")
+    } else {
+      step = reader.read_step(complete, around(hint, " (Penciled in").0)
+      expect is_penciled(copy session, complete, step.conclusion)
     }
   }
+
+  panic("the hints go around in circles")
+}
+
+test "hints lead to a proved bulb, through just the records that are needed" {
+  puzzle = dealer.deal(each(Level.all), each(10..14))
+  spring = follow_hints(Session(puzzle), puzzle.complete)
+  expect spring.contains("as your records proved")
+  expect spring.contains("and bought {puzzle.records_needed(puzzle.opening).size} record")
+}
+
+type Verb = note | erase | buy | check | hint | ledger
+type Subject = a | b | c | d | e | f | g | h | i
+type Scribble = rr | rb | by | yy | r | y | dd | w
+
+test "hints still get there after any marks and purchases" (
+  seed: u8,
+  moves: List<(Verb, Subject, Scribble)>,
+) {
+  puzzle = dealer.deal(:apprentice, seed)
+  var session = Session(puzzle)
+  for (verb, subject, scribble) in moves {
+    _ = session.reply(match verb {
+      :note => "note {subject.name} {scribble.name}"
+      :erase | :buy => "{verb.name} {subject.name}"
+      :check | :hint | :ledger => "{verb.name}"
+    })
+  }
+
+  expect follow_hints(session, puzzle.complete).contains("as your records proved")
 }

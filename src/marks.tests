@@ -1,5 +1,7 @@
 import ./genes { Trait }
+import ./helpers { ask_on_one_line }
 import ./model
+import ./samples { seed_2, seed_32 }
 
 fn pairs_of(word: Str) -> List<Pair>? { parse(word, 0)?.pairs }
 
@@ -36,4 +38,57 @@ test "every set of pairs is written and worded exactly" {
   for words in [write(fact), describe(fact), phrase(fact)] {
     expect model.pairs_meant(words) == pairs.map(pair => pair.letters())
   }
+}
+
+test "a bare letter given twice is a pair" {
+  var session = seed_32()
+  expect ask_on_one_line(edit session, "note Dirk Y Y") == "Dirk: YY"
+  expect ask_on_one_line(edit session, "check")
+    == "Dirk YY: possible, but not certain. By your records it could be RY."
+  expect ask_on_one_line(edit session, "note dirk y d y d") == "Dirk: YY DD"
+  expect ask_on_one_line(edit session, "note bulb 1 R R") == "bulb 1: RR"
+  expect ask_on_one_line(edit session, "note Elsje RY/YY Y Y") == "Elsje: YY"
+}
+
+test "other repeats of a letter don't add up" {
+  var session = seed_32()
+  for words in ["Y? Y?", "Y Y?", "Y", "Y", "Y?/Y? Y"] {
+    expect ask_on_one_line(edit session, "note Dirk {words}") == "Dirk: Y?"
+  }
+
+  expect ask_on_one_line(edit session, "note Dirk Y R") == "Dirk: RY"
+  expect ask_on_one_line(edit session, "note Dirk RY Y") == "Dirk: RY"
+}
+
+test "a note with too many genes for a pair is refused, and changes no mark" {
+  var session = seed_32()
+  _ = ask_on_one_line(edit session, "note Dirk RY DW")
+  for words in ["Y Y Y", "D D Y Y R", "RY Y Y"] {
+    expect ask_on_one_line(edit session, "note Dirk {words}")
+      == "No pair of genes fits all those marks."
+    expect ask_on_one_line(edit session, "ledger").contains("Dirk - (record lost) RY DW Elsje")
+  }
+}
+
+test "a bare letter beside a slash is refused, changes no mark, and doesn't count as a hint" {
+  line = each(
+    "why Cato R R/B B",
+    "why Anna R/B",
+    "why Anna d/w",
+    "note Anna R R/R Y",
+    "note Anna RR/R Y",
+    "note Anna D D/D W",
+    "note Anna DW RR/Y",
+  )
+  var session = seed_2()
+  expect session.reply(line) == "A mark looks like RB, DW, RR/RY, R? or -Y."
+  expect session.reply("check") == "You haven't penciled anything in yet."
+  expect session == seed_2()
+}
+
+test "a pair may have a space outside a mark with a slash, and a slash may join any other marks" {
+  var session = seed_2()
+  expect session.reply("note Anna R Y") == "Anna: RY"
+  expect session.reply("note Anna R?/B?") == "Anna: RR/RB/RY/BB/BY"
+  expect session.reply("note Anna RR/RY D W") == "Anna: RR/RY DW"
 }

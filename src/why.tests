@@ -1,5 +1,5 @@
 import ./dealer { Level }
-import ./helpers { around, ask, ask_on_one_line, on_one_line, subsets, type_lines }
+import ./helpers { ask, ask_on_one_line, on_one_line, subsets, type_lines }
 import ./model
 import ./samples { seed_32 }
 import ./session { Session }
@@ -146,19 +146,6 @@ test "an unproved bulb that blooms prized is shown the garden in which it doesn'
     .contains("room for deep blue.\n\nIt could have been like this:\n{bulb_1_blue}\n\nThe clerk's")
 }
 
-test "a wrong bulb that the records allowed is shown the real genes" {
-  var session = seed_32()
-  spring = ask(edit session, "choose 2")
-  expect on_one_line(spring).contains("You took 0 hints and")
-  table = around(around(spring, "onion.\n\nThis is how it really was:\n").1, "\n\nThe clerk's").0
-  rows = table.lines().map(row => on_one_line(row))
-  expect rows.count(row => not row.is_empty()) == 11
-  expect rows.has("Elsje Cato x Dirk (record for sale) YY DW")
-  expect rows.has("Griet Bram x Anna (record for sale) RR DD")
-  expect rows.has("Hugo Bram x Anna (record for sale) BB DD")
-  expect rows.last_items(2) == ["", "bulb 2 Elsje x Hugo (unflowered) BY DW"]
-}
-
 // Asks about each mark for every plant, before and after buying all the records.
 fn ask_of_every_plant(level: Level, seed: Int, words: [Text]) {
   puzzle = dealer.deal(level, seed)
@@ -196,17 +183,6 @@ test "whichever records are held, every bulb gets a sound reason" {
     for bulb in held.bulbs() {
       skeptic.read_about_bulb(held, bulb, "{puzzle.prize}", about_bulb(held, bulb, puzzle.prize))
     }
-  }
-}
-
-test "asking why doesn't change which hints come" {
-  var asked = seed_32(), plain = seed_32()
-  for line in ["hint", "buy Griet", "hint", "hint", "hint", "hint", "check"] {
-    for question in ["why Griet RR", "why 1 RY DD", "why 1", "why Griet"] {
-      _ = ask(edit asked, question)
-    }
-
-    expect ask(edit asked, line) == ask(edit plain, line)
   }
 }
 
