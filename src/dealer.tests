@@ -1,4 +1,4 @@
-import ./helpers { ask, ask_on_one_line, subsets }
+import ./helpers { ask, ask_on_one_line, subsets, type_lines }
 import ./model
 import ./session { Session }
 
@@ -87,6 +87,15 @@ test "at each level, why's proof is long and hard enough, whichever records are 
 // These seeds first come upon a garden in which two records give a shorter proof than all four.
 test "a journeyman's proof isn't as easy as an apprentice's, whichever records are held" {
   expect_hard_proofs(deal(:journeyman, each(10199, 10651)), steps: 6, upward: 1)
+}
+
+// This seed, too, first comes upon a garden that has a shortcut.
+test "a master's proof from just the records that it needs is still hard enough" {
+  var session = Session(deal(:master, 117))
+  type_lines(edit session, ["buy Dirk", "buy Floris", "buy Neel"])
+  reply = ask_on_one_line(edit session, "why 2")
+  expect reply.starts_with("Your records prove that bulb 2 will bloom deep blue.")
+  expect (reply.count(" * "), reply.count(" took one ")) == (9, 2)
 }
 
 test "a seed whose puzzle is hard enough keeps it" {

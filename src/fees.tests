@@ -42,6 +42,24 @@ test "check and why are free, and count as hints" {
   expect spring.ends_with("The proof can be made with 1 (Griet).")
 }
 
+test "the same answer from check or why counts once, however it was asked for" {
+  var session = seed_32()
+  type_lines(edit session, ["why Dirk Y D", "why Dirk D Y", "why Dirk Y", "note Dirk Y", "check"])
+  type_lines(edit session, ["why Dirk", "buy Griet", "check"])
+
+  spring = ask_on_one_line(edit session, "choose 1")
+  expect spring.contains("go home with 1,150 guilders. You took 3 hints and bought 1 record.")
+  expect not spring.contains("Hints cost")
+}
+
+test "the bulb's name is paid for once, even if the player worked out every step" {
+  var session = seed_32()
+  type_lines(edit session, ["buy Griet", "note Griet RR", "note 1 RY DD"])
+  proved = "Your records prove that bulb 1 will bloom deep red."
+  expect ask(edit session, "hint") == "{proved}\n{receipt(340)}"
+  expect ask(edit session, "hint") == proved
+}
+
 test "a step is paid for and counted once, whatever it was penciled in over" {
   var session = seed_32()
   type_lines(edit session, ["buy Griet", "note Griet BB"])

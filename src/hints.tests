@@ -25,6 +25,19 @@ test "a hint skips what the player has worked out, and corrects what they got wr
     .ends_with("over your RY, which wasn't certain.)\nYou pay 10 guilders. Purse: 280 guilders.")
 }
 
+test "a hint skips a guess once a record has made it certain" {
+  var session = seed_32()
+  _ = ask(edit session, "note Griet RR")
+  expect ask(edit session, "hint")
+    == "The clerk whispers that Griet's record is worth its fee.\n"
+      + "You pay 10 guilders. Purse: 360 guilders."
+
+  _ = ask(edit session, "buy Griet")
+  expect ask_on_one_line(edit session, "hint").ends_with(
+    "So their child bulb 1 must be RY. (Penciled in.) You pay 10 guilders. Purse: 330 guilders."
+  )
+}
+
 test "asking why doesn't change which hints come" {
   var asked = seed_32(), plain = seed_32()
   for line in ["hint", "buy Griet", "hint", "hint", "hint", "hint", "check"] {

@@ -1,6 +1,6 @@
 // These tests run the real main on a simulated machine.
 import server/scenarios { becomes_true, run_command, start_command }
-import ./helpers { ask, on_one_line }
+import ./helpers { around, ask, on_one_line }
 
 fn with_game(scene: fn()) { scenarios.run(main, autostart: false, scene) }
 
@@ -10,8 +10,10 @@ test "a game ends at a choice, at quit or with its input" with scenarios {
     expect chosen.exit_code == 0 and chosen.stdout.contains("the whole bed blooms")
     expect not chosen.stdout.contains("show the pedigree")
 
-    left = run_command("--seed 1", input: "quit\nchoose 1\n")
-    expect left.exit_code == 0 and left.stdout.ends_with("without a bulb.\n\n")
+    for word in ["quit", "exit"] {
+      left = run_command("--seed 1", input: "{word}\nchoose 1\n")
+      expect left.exit_code == 0 and left.stdout.ends_with("without a bulb.\n\n")
+    }
 
     ended = run_command("--seed 1")
     expect ended.exit_code == 0 and ended.stdout.ends_with("or help.\n\n")
@@ -23,6 +25,16 @@ test "the title's options play a random puzzle again" with scenarios {
     first = run_command("--level journeyman")
     options = first.stdout.lines()[0].cut('(').1 else panic("no options in the title")
     expect run_command(options.trim_suffix(")")) == first
+  })
+}
+
+test "a seed may be negative" with scenarios {
+  with_game(() => {
+    lines = run_command("--seed -5").stdout.lines().map(line => copy line)
+    expect lines[0].ends_with("(--level apprentice --seed -5)")
+    expect lines.any(line => line.starts_with("Prized: pale yellow."))
+    for_sale = lines.filter(line => line.contains("(record for sale)"))
+    expect for_sale.map(line => around(line, " ").0) == ["Anna", "Floris", "Ida"]
   })
 }
 

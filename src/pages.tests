@@ -52,6 +52,18 @@ test "show breaks a child's long line after its comma" {
     """
 }
 
+test "a child's line of exactly 80 columns is left whole" {
+  var session = seed_2()
+  type_lines(edit session, ["note Hugo RR/RB/RY/BB/BY D?", "note Bram RR/RY D?"])
+  whole = "  Hugo (record lost) [RR/RB/RY/BB/BY D?], with Bram (record for sale) [RR/RY D?]"
+  expect whole.size == 80 and ask(edit session, "show Cato").lines().has(whole)
+
+  _ = ask(edit session, "note Hugo DD/WW")
+  expect ask(edit session, "show Cato").contains(
+    "\n  Hugo (record lost) [RR/RB/RY/BB/BY DD/WW],\n    with Bram (record for sale) [RR/RY D?]\n"
+  )
+}
+
 test "check goes by the records held, and not by the real genes" {
   expect last_reply(purple_game(), ["note d bb", "note c rr", "note a yy", "check"]) == """
     Anna YY: your records rule that out.

@@ -1,6 +1,6 @@
 import ./dealer { Level }
-import ./helpers { last_reply }
-import ./samples { purple_game }
+import ./helpers { ask, last_reply }
+import ./samples { purple_game, seed_2 }
 
 test "a bought record goes into the ledger" {
   expect last_reply(purple_game(), [each("buy Dirk", "  BUY d ", "buy di"), "ledger"]) == """
@@ -24,6 +24,18 @@ test "the rules come with the opening, and can be read again" {
   expect last_reply(purple_game(), [each("help", "?")]) == commands.help
 }
 
+test "a command's short or other name does as the command does" {
+  var session = seed_2()
+  expect ask(edit session, "n a ry") == "Anna: RY"
+  expect ask(edit session, "pencil Anna D W") == "Anna: RY DW"
+  expect ask(edit session, "s Anna").starts_with("Anna pale red [RY DW]\n")
+  for (short, long) in [("s Anna", "show Anna"), ("l", "ledger"), ("help why", "help")] {
+    expect ask(edit session, short) == ask(edit session, long)
+  }
+
+  expect ask(edit session, "exit") == "You leave the market without a bulb." and session.is_over
+}
+
 test "a mistake is explained, and changes nothing" {
   (line, reply) = each(
     ("dance", "That isn't a command. Type help for the list."),
@@ -43,6 +55,9 @@ test "a mistake is explained, and changes nothing" {
     ("note anna r b y", "No pair of genes fits all those marks."),
     ("check", "You haven't penciled anything in yet."),
     ("quit it", "Type quit by itself."),
+    ("exit now", "Type exit by itself."),
+    ("l all", "Type l by itself."),
+    ("s", "Name one plant, as in: s Anna"),
   )
   var session = purple_game()
   expect session.reply(line) == reply
