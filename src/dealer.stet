@@ -33,8 +33,9 @@ pub fn deal(level: Level, seed: Int) -> Puzzle {
   // Whichever records the player holds, `why`'s proof is as long and as hard as the level says.
   claim every held: Ledger {
     if is_between(result.opening, held, result.complete)
-        and reasons.for_bulb(held, result.answer, result.prize) returns answer
-        and answer is :certain(:steps(steps)) {
+        and held.guarantees(result.answer, result.prize)
+        and reasons.for_color(held, result.answer, result.prize) returns grounds
+        and grounds is :steps(steps) {
       steps.size >= level.steps and steps.count(step => step.reason is :child(_, _)) >= level.upward
     }
   }

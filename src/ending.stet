@@ -6,6 +6,7 @@ import ./ledger { Ledger }
 import ./pages { wrap }
 import ./paint
 import ./reasons
+import ./standing { Standing }
 import ./why
 
 pub fn tell(game: Game, chosen: Size, hints: Int, support: ColorSupport) -> Text {
@@ -43,9 +44,12 @@ fn lesson(game: Game, chosen: Size) -> Text? {
   claim (result is none) == game.ledger.guarantees(chosen, game.puzzle.prize)
 
   (held, real, prize) = (game.ledger, game.puzzle.bed, game.puzzle.prize)
-  match reasons.for_bulb(held, chosen, prize) {
-    :certain(_) => none
-    :ruled_out(grounds) => "Your records had ruled it out:\n{why.explain(held, grounds)}"
+  match Standing.of_bulb(held, chosen, prize) {
+    :certain => none
+    :ruled_out => {
+      grounds = reasons.against_color(held, chosen, prize)
+      "Your records had ruled it out:\n{why.explain(held, grounds)}"
+    }
     :possible(bed) if real[chosen].color() == prize =>
       "It could have been like this:\n{why.failing_garden(held, bed, chosen, prize)}"
     :possible(_) => "This is how it really was:\n{why.failing_garden(held, real, chosen, prize)}"
@@ -56,13 +60,13 @@ fn lesson(game: Game, chosen: Size) -> Text? {
 pub proof fn judgment_agrees_with_why(game: Game, bulb: Size) {
   require bulb < game.ledger.entries.size
 
-  claim if reasons.for_bulb(game.ledger, bulb, game.puzzle.prize) returns answer
+  claim if Standing.of_bulb(game.ledger, bulb, game.puzzle.prize) returns standing
       and game.verdict(bulb) returns verdict {
     match verdict {
-      :proved => answer is :certain(_)
+      :proved => standing is :certain
       :unproved_answer(other) | :lucky(other) =>
-        answer is :possible(bed) and bed[bulb].color() == other
-      :wrong => answer is :ruled_out(_) | :possible(_)
+        standing is :possible(bed) and bed[bulb].color() == other
+      :wrong => standing is :ruled_out | :possible(_)
     }
   }
 }

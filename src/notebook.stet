@@ -1,7 +1,7 @@
 // The player's pencil marks. They may be wrong, so no deduction ever starts from one.
-import ./genes { Genome, Pair, Trait }
+import ./genes { Trait }
 import ./ledger { Fact, Ledger }
-import ./search
+import ./standing { Standing }
 
 pub type Notebook { marks: List<Fact> }
 
@@ -42,7 +42,7 @@ pub fn Notebook.erase(edit self, plant: Size) { @marks.retain(mark => mark.plant
 
 fn Notebook.certain_mark(self, ledger: Ledger, plant: Size, trait: Trait) -> Fact? {
   mark = try @get(plant, trait)
-  if standing(ledger, mark) == :certain { mark } else { none }
+  if Standing.of_mark(ledger, mark) == :certain { mark } else { none }
 }
 
 // A guess doesn't count, even if it happens to be right.
@@ -74,26 +74,4 @@ pub fn Notebook.learn(edit self, ledger: Ledger, take fact: Fact) -> Fact? {
 
   @write(fact)
   replaced
-}
-
-// A guess comes with a pair that the plant could have instead.
-pub type Standing = certain | guess(Pair) | impossible
-
-pub fn standing(ledger: Ledger, mark: Fact) -> Standing {
-  require mark.plant < ledger.entries.size
-
-  claim (result == :certain) == ledger.forces(mark)
-  claim (result == :impossible) == (ledger.forces(mark.opposite()) and not ledger.forces(mark))
-  claim if result is :guess(pair) {
-    not mark.pairs.has(pair) and any genome: Genome {
-      ledger.leaves_open(mark.plant, genome) and genome.pair(mark.trait) == pair
-    }
-  }
-
-  exception = search.exception_to(ledger, mark) else return :certain
-  if search.exception_to(ledger, mark.opposite()) is none {
-    :impossible
-  } else {
-    :guess(exception[mark.plant].pair(mark.trait))
-  }
 }

@@ -6,7 +6,8 @@ import ./game { bulb_price, hint_fee, proved_value }
 import ./genes { Color, Genome, Trait }
 import ./ledger { Bloom, Fact, Ledger }
 import ./marks
-import ./notebook { Notebook, standing }
+import ./notebook { Notebook }
+import ./standing { Standing }
 
 pub fn wrap(text: Str, width: Int = 78) -> Text {
   wrapping.at_spaces(text, F64(width), word => F64(word.char_count())).join("\n")
@@ -136,17 +137,25 @@ fn summary(ledger: Ledger, notebook: Notebook, plant: Size) -> Text {
 pub fn review(ledger: Ledger, notebook: Notebook) -> Text {
   var lines = List<Text>()
   for plant in 0..ledger.entries.size {
-    for mark in notebook.about(plant) { lines.push(review_line(ledger, mark)) }
+    for mark in notebook.about(plant) {
+      lines.push(review_line(ledger, mark, Standing.of_mark(ledger, mark)))
+    }
   }
 
   lines.join("\n")
 }
 
-pub fn review_line(ledger: Ledger, mark: Fact) -> Text {
-  comment = match standing(ledger, mark) {
+pub fn review_line(ledger: Ledger, mark: Fact, standing: Standing) -> Text {
+  // `check` and `why` both print this line, so they agree, down to the other pair that it names.
+  proved require if Standing.of_mark(ledger, mark) returns found { standing == found }
+
+  comment = match standing {
     :certain => "certain."
-    :guess(pair) => "possible, but not certain. By your records it could be {pair.letters()}."
-    :impossible => "your records rule that out."
+    :ruled_out => "your records rule that out."
+    :possible(bed) => {
+      other = bed[mark.plant].pair(mark.trait)
+      "possible, but not certain. By your records it could be {other.letters()}."
+    }
   }
 
   wrap("{ledger.name(mark.plant)} {marks.write(mark)}: {comment}")

@@ -2,9 +2,9 @@
 import ./argument
 import ./genes { Color, Genome, Trait }
 import ./ledger { Fact, Ledger }
-import ./notebook { standing }
 import ./pages { wrap }
 import ./reasons { Grounds }
+import ./standing { Standing }
 
 const one_way = "One way that it could be, which may not be the real one:"
 
@@ -12,36 +12,29 @@ pub fn about_marks(ledger: Ledger, marks: [Fact]) -> Text {
   marks.sorted_by(mark => Int(mark.trait)).map(mark => about_mark(ledger, mark)).join("\n\n")
 }
 
+// The line and its reason share one standing, so a garden has the very pair that the line names.
 fn about_mark(ledger: Ledger, mark: Fact) -> Text {
-  reason = match reasons.for_mark(ledger, mark) {
-    :certain(grounds) | :ruled_out(grounds) => explain(ledger, grounds)
+  standing = Standing.of_mark(ledger, mark)
+  reason = match standing {
+    :certain => explain(ledger, reasons.for_fact(ledger, mark))
+    :ruled_out => explain(ledger, reasons.for_fact(ledger, mark.opposite()))
     :possible(bed) => "{one_way}\n{pages.garden(ledger, bed, mark.plant, [mark.trait])}"
   }
 
-  "{pages.review_line(ledger, mark)}\n{reason}"
-}
-
-// The reason backs up check's line above it, and a garden has the very pair that the line names.
-pub proof fn reason_agrees_with_check(ledger: Ledger, mark: Fact) {
-  require mark.plant < ledger.entries.size
-
-  claim if reasons.for_mark(ledger, mark) returns answer
-      and standing(ledger, mark) returns checked {
-    match answer {
-      :certain(_) => checked == :certain
-      :ruled_out(_) => checked == :impossible
-      :possible(bed) => checked == :guess(bed[mark.plant].pair(mark.trait))
-    }
-  }
+  "{pages.review_line(ledger, mark, standing)}\n{reason}"
 }
 
 pub fn about_bulb(ledger: Ledger, bulb: Size, prize: Color) -> Text {
   name = ledger.name(bulb)
-  (line, reason) = match reasons.for_bulb(ledger, bulb, prize) {
-    :certain(grounds) =>
-      ("Your records prove that {name} will bloom {prize}.", explain(ledger, grounds))
-    :ruled_out(grounds) =>
-      ("Your records prove that {name} won't bloom {prize}.", explain(ledger, grounds))
+  (line, reason) = match Standing.of_bulb(ledger, bulb, prize) {
+    :certain => (
+      "Your records prove that {name} will bloom {prize}.",
+      explain(ledger, reasons.for_color(ledger, bulb, prize)),
+    )
+    :ruled_out => (
+      "Your records prove that {name} won't bloom {prize}.",
+      explain(ledger, reasons.against_color(ledger, bulb, prize)),
+    )
     :possible(bed) => (
       "Your records allow {name} to bloom {prize}, but leave room for {bed[bulb].color()}.",
       "{one_way}\n{failing_garden(ledger, bed, bulb, prize)}",
