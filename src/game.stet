@@ -9,8 +9,11 @@ pub const bulb_price = 200
 const fee_step = 20
 pub const hint_fee = 10
 
+// How many new hints are charged for. `pages.hint_terms` tells the player.
+pub const paid_hints = 5
+
 // What the purse starts with, beyond the price of every record and a bulb.
-const hint_allowance = 50
+const hint_allowance = paid_hints * hint_fee
 
 // The gap between these is more than all the fees at any level, so a guess never beats a proof.
 pub const proved_value = 1000

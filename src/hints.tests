@@ -1,4 +1,4 @@
-// Which hint comes. What it costs is tested in fees.tests.
+// Which hint comes. What it costs is tested in adviser.tests.
 import ./dealer { Level }
 import ./helpers { around, ask, ask_on_one_line, last_reply, on_one_line }
 import ./ledger { Ledger }

@@ -2,7 +2,7 @@
 // ledger and never from the puzzle, so they can't give away a gene or an unpaid record.
 import unicode
 import unicode/wrapping
-import ./game { bulb_price, hint_fee, proved_value }
+import ./game { bulb_price, hint_fee, paid_hints, proved_value }
 import ./genes { Color, Genome, Trait }
 import ./ledger { Bloom, Fact, Ledger }
 import ./marks
@@ -14,6 +14,9 @@ pub fn wrap(text: Str, width: Int = 78) -> Text {
 }
 
 pub fn bullet(text: Str) -> Text { "  * " + wrap(text, 74).replace("\n", "\n    ") }
+
+// The terms spell out the number of paid hints, so they have to change if it does.
+claim paid_hints == 5
 
 pub const hint_terms =
   "Your first five new hints cost {hint_fee} guilders each, and the rest are free."
@@ -159,4 +162,9 @@ pub fn review_line(ledger: Ledger, mark: Fact, standing: Standing) -> Text {
   }
 
   wrap("{ledger.name(mark.plant)} {marks.write(mark)}: {comment}")
+}
+
+// A hint and `why` both announce the answer in these words.
+pub fn proved_bulb(ledger: Ledger, bulb: Size, prize: Color) -> Text {
+  "Your records prove that {ledger.name(bulb)} will bloom {prize}."
 }

@@ -9,8 +9,8 @@ spec fn Session.looks_like(self, other: Session) -> Bool {
     and @game.puzzle.opening == other.game.puzzle.opening
     and @game.puzzle.prize == other.game.puzzle.prize
     and @game.spent_on_hints == other.game.spent_on_hints
-    and identical(@advice, other.advice)
-    and @hints_had == other.hints_had
+    and identical(@tally.check_and_why_answers, other.tally.check_and_why_answers)
+    and @tally.distinct_hints == other.tally.distinct_hints
     and @notebook == other.notebook
     and @support == other.support
 }

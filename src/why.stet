@@ -28,7 +28,7 @@ pub fn about_bulb(ledger: Ledger, bulb: Size, prize: Color) -> Text {
   name = ledger.name(bulb)
   (line, reason) = match Standing.of_bulb(ledger, bulb, prize) {
     :certain => (
-      "Your records prove that {name} will bloom {prize}.",
+      pages.proved_bulb(ledger, bulb, prize),
       explain(ledger, reasons.for_color(ledger, bulb, prize)),
     )
     :ruled_out => (
