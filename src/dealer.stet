@@ -87,7 +87,7 @@ fn has_stray(ledger: Ledger) -> Bool {
 fn seen_plants(ledger: Ledger) -> List<Size> {
   List
     .filled_by(ledger.entries.size, plant => Size(plant))
-    .filter(plant => ledger.entries[plant].bloom is :seen(_))
+    .filter(plant => ledger.has_record(plant))
 }
 
 fn shuffled_crosses(edit rng: Rng, start: Size, end: Size) -> List<Parents> {

@@ -112,6 +112,8 @@ pub fn Ledger.agrees_with(self, bed: [Genome]) -> Bool {
   true
 }
 
+pub fn Ledger.has_record(self, plant: Size) -> Bool { @entries[plant].bloom is :seen(_) }
+
 pub fn Ledger.mark(edit self, plant: Size, bloom: Bloom) { @entries[plant].bloom = bloom }
 
 pub fn Ledger.plants_marked(self, bloom: Bloom) -> List<Size> {

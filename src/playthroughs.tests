@@ -103,7 +103,7 @@ test "whatever is penciled, every page is true, and fits in 80 columns" {
   }
 }
 
-// These seeds first come upon a garden in which some records prove the bulb by a hard argument.
+// These seeds first come upon a garden in which some records prove the bulb, but not by steps.
 test "whichever records prove the bulb, hints explain why, and the ending's count is the least" {
   set_time_limit(120s)
   (level, seed) = each((Level.journeyman, 232), (Level.master, 27), (Level.master, 47))

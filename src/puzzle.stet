@@ -99,7 +99,7 @@ pub fn holdings(opening: Ledger, complete: Ledger) -> List<Ledger> {
 }
 
 // Where relatives were crossed, records can prove a color by an argument that simple steps miss.
-fn has_hard_proof(held: Ledger, bulb: Size, color: Color) -> Bool {
+fn is_beyond_steps(held: Ledger, bulb: Size, color: Color) -> Bool {
   require bulb < held.entries.size
 
   claim if not result and held.guarantees(bulb, color) { deduction.proves(held, bulb, color) }
@@ -107,7 +107,7 @@ fn has_hard_proof(held: Ledger, bulb: Size, color: Color) -> Bool {
   not deduction.proves(held, bulb, color) and search.other_color(held, bulb, color) is none
 }
 
-// Returns none unless the puzzle is fair, needs a record bought, and never needs a hard argument.
+// Returns none unless the puzzle is fair, needs a record bought, and is never beyond simple steps.
 pub fn Puzzle.checked(take opening: Ledger, take bed: List<Genome>, prize: Color) -> Puzzle? {
   if not opening.agrees_with(bed) { return none }
   complete = with_all_records(opening, bed)
@@ -119,7 +119,7 @@ pub fn Puzzle.checked(take opening: Ledger, take bed: List<Genome>, prize: Color
 
   if search.other_color(opening, answer, prize) is none { return none }
   for held in holdings(opening, complete) {
-    if has_hard_proof(held, answer, prize) { return none }
+    if is_beyond_steps(held, answer, prize) { return none }
   }
 
   Puzzle { opening, complete, bed, prize, answer }
@@ -136,15 +136,12 @@ pub fn Puzzle.records_needed(self, ledger: Ledger) -> List<Size> {
     plant < ledger.entries.size and ledger.entries[plant].bloom == :withheld
   }
 
-  var choices: List<List<Size>> = [[]]
-  for plant in ledger.plants_marked(:withheld) {
-    choices.append(choices.map(chosen => chosen + [plant]))
-  }
-
-  choices.sort_by(chosen => chosen.size)
-  choices.first_where(
-    chosen => deduction.proves(@with_records(copy ledger, chosen), @answer, @prize)
-  ) else panic("all the records together prove the answer")
+  for_sale = ledger.plants_marked(:withheld)
+  var choices = holdings(ledger, @complete)
+  choices.sort_by_int(held => for_sale.count(plant => held.has_record(plant)))
+  cheapest = choices.first_where(held => deduction.proves(held, @answer, @prize))
+    else panic("all the records together prove the answer")
+  for_sale.filter(plant => cheapest.has_record(plant))
 }
 
 // Returns the steps that prove the answer, from a ledger that has the records that they need.
