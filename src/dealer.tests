@@ -31,11 +31,15 @@ test "a seed always deals the same puzzle" {
   expect deal(:journeyman, 7) != deal(:journeyman, 8)
 }
 
+fn parents_colors(dealt: Puzzle, bulb: Size) -> List<Text> {
+  parents = dealt.opening.entries[bulb].parents else panic("a bulb has parents")
+  [parents.mother, parents.father].map(parent => "{dealt.bed[parent].color()}").sorted()
+}
+
 test "above apprentice, another bulb's parents look just like the answer's" {
   dealt = deal(each(:journeyman, :master), each(20..23))
-  crosses = dealt.opening.bulbs().filter_map(bulb => dealt.opening.entries[bulb].parents)
-  winner = dealt.opening.entries[dealt.answer].parents else panic("a bulb has parents")
-  expect crosses.count(cross => look_alike(dealt.bed, cross, winner)) >= 2
+  winners = parents_colors(dealt, dealt.answer)
+  expect dealt.opening.bulbs().count(bulb => parents_colors(dealt, bulb) == winners) >= 2
 }
 
 test "the prize isn't white, and its proof is as long and as hard as the level says" {
@@ -89,7 +93,7 @@ test "a journeyman's proof isn't as easy as an apprentice's, whichever records a
   expect_hard_proofs(deal(:journeyman, each(10199, 10651)), steps: 6, upward: 1)
 }
 
-// This seed, too, first comes upon a garden that has a shortcut.
+// This seed, too, first comes upon a garden that has too easy a proof.
 test "a master's proof from just the records that it needs is still hard enough" {
   var session = Session(deal(:master, 117))
   type_lines(edit session, ["buy Dirk", "buy Floris", "buy Neel"])

@@ -192,6 +192,19 @@ pub fn Findings.implies(self, fact: Fact) -> Bool {
   @hue.facts[fact.plant].implies(fact) or @dye.facts[fact.plant].implies(fact)
 }
 
+// Returns the color that any new child of these parents would have, if there's just one.
+pub fn Findings.sure_color(self, cross: Parents) -> Color? {
+  [dye] = @dye.offspring(cross) else return none
+  hues = @hue.offspring(cross)
+  color = Genome { hue: try hues.first(), dye }.color()
+  if hues.all(hue => color.allows(hue)) { color } else { none }
+}
+
+pub fn Findings.might_give(self, cross: Parents, color: Color) -> Bool {
+  @hue.offspring(cross).any(pair => color.allows(pair))
+    and @dye.offspring(cross).any(pair => color.allows(pair))
+}
+
 fn Findings.shows(self, plant: Size, color: Color) -> Bool {
   @hue.facts[plant].pairs.all(pair => color.allows(pair))
     and @dye.facts[plant].pairs.all(pair => color.allows(pair))
