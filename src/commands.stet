@@ -98,26 +98,8 @@ fn why(ledger: Ledger, rest: [Str]) -> Command {
   if ledger.bulbs().has(plant) { :why_bulb(plant) } else { :why_penciled(plant) }
 }
 
-// Returns one fact for each trait that the words mark.
 fn read_marks(plant: Size, words: [Str]) -> List<Fact> {
-  var facts = List<Fact>()
-  for word in words {
-    fact = marks.parse(word, plant)
-      else fail Mistake { message: "A mark looks like RB, DW, RR/RY, R? or -Y." }
-    if edit facts.first_where(other => other.trait == fact.trait) is some(earlier) {
-      earlier.narrow(fact)
-    } else {
-      facts.push(fact)
-    }
-  }
-
-  letters = words.filter_map(marks.bare_letter)
-  for edit fact in facts { fact.pairs.retain(pair => marks.fits_letters(pair, letters)) }
-  if facts.any(fact => fact.pairs.is_empty()) {
-    fail Mistake { message: "No pair of genes fits all those marks." }
-  }
-
-  facts
+  marks.parse_line(words, plant) catch bad { fail Mistake { message: bad.message } }
 }
 
 fn only_plant(ledger: Ledger, verb: Str, rest: [Str]) -> Size {

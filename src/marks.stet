@@ -1,5 +1,5 @@
 // The shorthand for what a plant carries: "RB" is a pair, "RR/RY" is either of two, "R?" is any
-// pair with an R, and "-Y" is any pair without a Y.
+// pair with an R, and "-Y" is any pair without a Y. `parse_line` says what several mean together.
 import ./genes { Gene, Pair }
 import ./ledger { Fact }
 
@@ -75,28 +75,47 @@ pub fn phrase(fact: Fact) -> Text {
   }
 }
 
-// Reads a mark in either case. A gene's letter alone reads as "R?", until `fits_letters` counts it.
-pub fn parse(word: Str, plant: Size) -> Fact? {
-  var named = List<Pair>()
-  for part in word.upper_ascii().split('/') {
-    // Beside a slash, a bare letter could mean "carries", or be half of a pair, as in "RR/R Y".
-    if word.has('/') and bare_letter(part) is not none { return none }
-    named.append(try parse_pairs(part))
-  }
-
-  trait = (try named.first()).trait()
-  if named.any(pair => pair.trait() != trait) { return none }
-  Fact { plant, trait, pairs: trait.pairs().filter(pair => named.has(pair)) }
+pub table BadMarks | message: Str {
+  not_a_mark       | "A mark looks like RB, DW, RR/RY, R? or -Y."
+  no_pair_fits     | "No pair of genes fits all those marks."
 }
 
-// Returns the gene, if the mark is just its letter.
-pub fn bare_letter(word: Str) -> Gene? {
+// Reads a line of marks, in either case, and returns one fact for each trait that it marks. Every
+// word applies, wherever it stands, and each is one of two things:
+// - A mark leaves only the pairs that it names. A slash joins marks, and never bare letters, since
+//   in "RR/R Y" the R could mean "carries R" or be half of RY.
+// - A bare letter is one of the pair's two genes. So "Y" carries Y, "Y Y" is YY, and nothing fits
+//   "Y Y Y".
+pub fn parse_line(words: [Str], plant: Size) -> List<Fact> {
+  var facts = List<Fact>(), letters = List<Gene>()
+  for word in words {
+    if bare_letter(word) is some(gene) {
+      letters.push(gene)
+      combine(edit facts, Fact.unknown(plant, gene.trait))
+    } else {
+      combine(edit facts, parse_mark(word, plant) else fail BadMarks.not_a_mark)
+    }
+  }
+
+  for edit fact in facts { fact.pairs.retain(pair => fits_letters(pair, letters)) }
+  if facts.any(fact => fact.pairs.is_empty()) { fail BadMarks.no_pair_fits }
+  facts
+}
+
+fn combine(edit facts: List<Fact>, take fact: Fact) {
+  if edit facts.first_where(other => other.trait == fact.trait) is some(earlier) {
+    earlier.narrow(fact)
+  } else {
+    facts.push(fact)
+  }
+}
+
+fn bare_letter(word: Str) -> Gene? {
   [letter] = word.bytes else return none
   parse_gene(letter.upper_ascii())
 }
 
-// Each bare letter stands for one of a pair's two genes, so "Y Y" is YY, and nothing fits "Y Y Y".
-pub fn fits_letters(pair: Pair, letters: [Gene]) -> Bool {
+fn fits_letters(pair: Pair, letters: [Gene]) -> Bool {
   match letters.filter(gene => gene.trait == pair.trait()) {
     [] => true
     [one] => pair.has(one)
@@ -105,9 +124,18 @@ pub fn fits_letters(pair: Pair, letters: [Gene]) -> Bool {
   }
 }
 
+fn parse_mark(word: Str, plant: Size) -> Fact? {
+  var named = List<Pair>()
+  for part in word.upper_ascii().split('/') { named.append(try parse_pairs(part)) }
+
+  trait = (try named.first()).trait()
+  if named.any(pair => pair.trait() != trait) { return none }
+  Fact { plant, trait, pairs: trait.pairs().filter(pair => named.has(pair)) }
+}
+
 fn parse_pairs(part: Str) -> List<Pair>? {
   match part.bytes {
-    [letter] | [letter, '?'] => pairs_with(try parse_gene(letter))
+    [letter, '?'] => pairs_with(try parse_gene(letter))
     ['-', letter] => pairs_without(try parse_gene(letter))
     [one, other] => [try Pair.from_genes(try parse_gene(one), try parse_gene(other))]
     else => none

@@ -4,7 +4,7 @@ import ./marks
 import ./samples { cross, founder, hard_family, purple_family }
 import ./standing { Standing }
 
-fn read_mark(plant: Size, word: Str) -> Fact { marks.parse(word, plant) else panic("not a mark") }
+fn read_mark(plant: Size, word: Str) -> Fact { marks.parse_line([word], plant)[0] }
 
 fn why_certain(ledger: Ledger, plant: Size, word: Str) -> Grounds {
   mark = read_mark(plant, word)
