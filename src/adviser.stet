@@ -4,6 +4,7 @@ import ./deduction { Step }
 import ./game { Game, hint_fee }
 import ./genes { Color }
 import ./hints { Hint }
+import ./layout { wrap }
 import ./ledger { Ledger }
 import ./marks
 import ./notebook { Notebook }
@@ -41,7 +42,7 @@ pub fn give_hint(edit game: Game, edit notebook: Notebook, edit tally: Tally) ->
 fn in_words(hint: Hint, ledger: Ledger, prize: Color) -> Text {
   proved require if hint is :step(step) { step.is_certain(ledger) }
 
-  pages.wrap(match hint {
+  wrap(match hint {
     :step(step) => argument.explain(ledger, step)
     :record(plant) => "The clerk whispers that {ledger.name(plant)}'s record is worth its fee."
     :bulb(bulb) => pages.proved_bulb(ledger, bulb, prize)

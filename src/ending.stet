@@ -2,8 +2,8 @@
 import colors { ColorSupport }
 import ./argument
 import ./game { Game, Verdict, bulb_price }
+import ./layout { bullet, wrap }
 import ./ledger { Ledger }
-import ./pages { wrap }
 import ./paint
 import ./reasons
 import ./standing { Standing }
@@ -80,7 +80,7 @@ fn solution(game: Game) -> Text {
       + "With them, {complete.name(game.puzzle.answer)} was certain:"
   )
   for step in game.puzzle.solution(complete) {
-    text.add("\n{pages.bullet(argument.explain(complete, step))}")
+    text.add("\n{bullet(argument.explain(complete, step))}")
   }
 
   text

@@ -1,19 +1,14 @@
-// What the player reads while the bulbs are still in the ground. These pages are made from the
-// ledger and never from the puzzle, so they can't give away a gene or an unpaid record.
+// The pages that the player reads. They're made from the ledger and never from the puzzle, so they
+// can't give away an unpaid record. Only `garden` prints genes, from the bed that it's given. `why`
+// gives it one that the search made up, and only the ending gives it the real one.
 import unicode
-import unicode/wrapping
 import ./game { bulb_price, hint_fee, paid_hints, proved_value }
 import ./genes { Color, Genome, Trait }
+import ./layout { terminal_width, wrap }
 import ./ledger { Bloom, Fact, Ledger }
 import ./marks
 import ./notebook { Notebook }
 import ./standing { Standing }
-
-pub fn wrap(text: Str, width: Int = 78) -> Text {
-  wrapping.at_spaces(text, F64(width), word => F64(word.char_count())).join("\n")
-}
-
-pub fn bullet(text: Str) -> Text { "  * " + wrap(text, 74).replace("\n", "\n    ") }
 
 // The terms spell out the number of paid hints, so they have to change if it does.
 claim paid_hints == 5
@@ -112,8 +107,6 @@ pub fn family(ledger: Ledger, notebook: Notebook, plant: Size) -> Text {
 
   lines.join("\n")
 }
-
-const terminal_width = 80
 
 fn child_line(child: Str, mate: Str) -> Text {
   line = "  {child}, with {mate}"

@@ -1,6 +1,7 @@
 // Draws the bed in flower, and adds color where the terminal has it.
 import colors { ColorSupport }
 import ./genes { Color, Hue }
+import ./layout
 
 table code_256(color: Color) -> Int {
   :deep(:red)    => 160
@@ -36,8 +37,8 @@ fn tint(text: Str, color: Color, support: ColorSupport) -> Text {
 pub fn color_names(take text: Text, support: ColorSupport) -> Text {
   for hue in Hue.all {
     for color in [Color.deep(hue), Color.pale(hue)] {
-      // A name may have been wrapped onto the next line, which in a bullet is indented.
-      for gap in [" ", "\n", "\n    "] {
+      // A name may have been wrapped onto the next line.
+      for gap in layout.word_gaps {
         name = "{color}".replace(" ", gap)
         text = text.replace(name, tint(name, color, support))
       }

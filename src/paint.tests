@@ -19,6 +19,13 @@ test "names are tinted only where the terminal has color" {
   expect color_names("a deep red one", each(:plain, :no_color)) == "a deep red one"
 }
 
+test "a name is tinted even if a line breaks within it" {
+  words = "{"x".repeat(each(65..80))} deep red"
+  for text in [layout.wrap(words), layout.bullet(words)] {
+    expect tints(color_names(text, :ansi256)) == ["38;5;160"]
+  }
+}
+
 fn any_color() -> Color {
   each([Color.white] + Hue.all.map(hue => Color.deep(hue)) + Hue.all.map(hue => Color.pale(hue)))
 }

@@ -1,8 +1,9 @@
 // Puts the answers to `why` into words.
 import ./argument
 import ./genes { Color, Genome, Trait }
+import ./layout { bullet, wrap }
 import ./ledger { Fact, Ledger }
-import ./pages { wrap }
+import ./pages
 import ./reasons { Grounds }
 import ./standing { Standing }
 
@@ -56,7 +57,7 @@ pub fn explain(ledger: Ledger, grounds: Grounds) -> Text {
   match grounds {
     :every_tulip => "That's true of every tulip."
     :bloomed(plant, color) => "{ledger.name(plant)} bloomed {color}."
-    :steps(steps) => steps.map(step => pages.bullet(argument.explain(ledger, step))).join("\n")
+    :steps(steps) => steps.map(step => bullet(argument.explain(ledger, step))).join("\n")
     :every_bed => "No simple steps show it, but every garden that fits your records agrees."
   }
 }
