@@ -22,15 +22,14 @@
 These are the rules that neither SPEC.md nor README.md gives.
 
 ### The puzzle
-- A record is the color of one plant that has bloomed. Some are for sale, and some are lost for good. Parents are always known.
-- Every puzzle needs at least one record bought, and white is never the prize.
+- Parents are always known, and white is never the prize.
 - Above apprentice, another bulb's parents have the same colors as the answer's.
 - Records cost 20, 40, 60 guilders and so on, and any bulb costs 200.
 - The bed isn't rigged: a bulb that wasn't guaranteed may bloom in the prized color, and the ending calls that luck.
 
 ### Marks
 - A new mark replaces the plant's last one for the same pair. Several in one command all apply.
-- Each bare letter in a command is one gene of its pair, in either case and wherever it stands. So one means "carries", two are the pair, and three are refused. `Y?` is never a bare letter.
+- Two bare letters for one pair are that pair wherever they stand in one command, and three are refused. `Y?` never counts as a bare letter.
 - A bare letter beside a `/` gets "A mark looks like RB, DW, RR/RY, R? or -Y." A line that's refused changes no mark.
 
 ### Hints
@@ -48,7 +47,7 @@ These are the rules that neither SPEC.md nor README.md gives.
 - The opening warns that a lucky guess gets half, and so does ruling out the other bulbs. Its story ends with what hints cost, and `help` says the same.
 - If the certain bulb is chosen without proof, the ending says what the buyer pays for, and names a color that the records left room for.
 - Unless the choice was proved, the judgment is followed by `why`'s garden if the bulb bloomed prized, by `why`'s reason if the records had ruled it out, and otherwise by the real genes.
-- The ending shows every record that was for sale, the proof, and a smallest set of records that proves the bulb.
+- The ending names a smallest set of records that proves the bulb.
 - The ending's count of hints takes in each new hint, paid or not, and each different answer from `check` or `why`. A refusal doesn't count. If hints cost anything, the last sentence gives the total.
 
 ### The terminal

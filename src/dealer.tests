@@ -17,12 +17,17 @@ test "by the model, all the records guarantee the answer and no other bulb" {
 }
 
 test "each level deals what it promises" {
-  level = each(Level.all)
+  (level, plants, bulbs, lost, for_sale, needed) = each(
+    (Level.apprentice, 9, 3, 1, 3, 1),
+    (Level.journeyman, 14, 4, 2, 4, 2),
+    (Level.master, 19, 5, 3, 6, 3),
+  )
   dealt = deal(level, each(0..5))
-  expect dealt.opening.bulbs().size == level.bulbs
-  expect dealt.opening.plants_marked(:withheld).size == level.records
-  expect dealt.opening.plants_marked(:lost).size == level.lost
-  expect dealt.records_needed(dealt.opening).size >= level.needed
+  expect dealt.opening.entries.size == plants + bulbs
+  expect dealt.opening.bulbs().size == bulbs
+  expect dealt.opening.plants_marked(:withheld).size == for_sale
+  expect dealt.opening.plants_marked(:lost).size == lost
+  expect dealt.records_needed(dealt.opening).size >= needed
   expect dealt.opening.bulbs().all(bulb => not deduction.proves(dealt.opening, bulb, dealt.prize))
 }
 
