@@ -23,6 +23,7 @@ pub fn find(ledger: Ledger, goals: [Fact]) -> List<Step>? {
 
 fn needed_inferences(ledger: Ledger, trait: Trait, goals: [Fact]) -> List<Inference>? {
   var sheet = Sheet(ledger, trait)
+  if reaches(sheet, goals) { return [] }
   var needed = sheet.infer_all(ledger)
   if not reaches(sheet, goals) { return none }
 
